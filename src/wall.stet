@@ -1,0 +1,91 @@
+// The wall, and where each point of the drawing lands on it.
+//
+// The cone's axis is the z axis, and its base is at z = 0. A point goes from the drawing to the
+// fan, which is the wall unrolled, and from there to the wall. Neither step stretches anything.
+import math { tau }
+import vectors { Vec2, Vec3, vec2, vec3 }
+
+// Within these ranges, the rounding of floats stays far below the millionths that are written out.
+pub type Distance = F64 where 0.0 <= it <= 1e6, "has to be from 0 to 1000000"
+pub type Height = F64 where 1e-6 <= it <= 1e6, "has to be from 0.000001 to 1000000"
+pub type Degrees = F64 where -360.0 <= it <= 360.0, "has to be from -360 to 360"
+
+pub data Cone { base_radius: Distance, top_radius: Distance, height: Height }
+
+pub data Placement {
+  height: Distance,         // of the drawing's origin, straight up from the base
+  azimuth: Degrees = 0.0,   // of the drawing's origin, from the x axis toward the y axis
+  rotation: Degrees = 0.0,  // of the drawing about its origin, counterclockwise to its reader
+  is_inside: Bool = false,
+}
+
+pub table Mistake | message: Str {
+  cylinder        | "the radii have to differ by a millionth of the height or more, or it isn't a cone"
+  above_top       | "the placement is above the top of the wall"
+}
+
+// A point of the fan. x is to the right of the drawing's origin, and y is from there toward the
+// apex. Measuring from the apex instead would lose precision on a wall that's nearly a cylinder.
+pub type FanPoint = Vec2<F64>
+
+pub type Wall {
+  placement: Placement,
+  apex_side: F64,  // 1 if the apex is above the base, and -1 if the wall widens upward
+  sine: F64,       // of the angle between the wall and its axis
+  cosine: F64,
+  apex_distance: F64,   // along the wall, from the drawing's origin
+  rotation: Vec2<F64>,  // the cosine and sine of the placement's rotation
+}
+
+pub fn Wall.new(cone: Cone, placement: Placement) -> Wall {
+  narrowing = cone.base_radius - cone.top_radius
+  if narrowing.abs() < cone.height * 1e-6 { fail Mistake.cylinder }
+  if placement.height > cone.height { fail Mistake.above_top }
+
+  slant = cone.height.hypot(narrowing)
+  sine = narrowing.abs() / slant
+  share = placement.height / cone.height
+  radius = cone.base_radius * (1.0 - share) + cone.top_radius * share
+  rotation = placement.rotation.to_radians()
+  Wall {
+    placement,
+    apex_side: narrowing.sign(),
+    sine,
+    cosine: cone.height / slant,
+    apex_distance: radius / sine,
+    rotation: vec2(rotation.cos(), rotation.sin()),
+  }
+}
+
+pub fn Wall.to_fan(self, drawn: Vec2<F64>) -> FanPoint {
+  upright = drawn.rotate(@rotation)
+  vec2(upright.x, upright.y * @apex_side)
+}
+
+pub fn Wall.apex(self) -> FanPoint { vec2(0.0, @apex_distance) }
+
+// Returns the point's angle about the apex, from -pi to pi. The drawing's origin is at 0.
+pub fn Wall.angle(self, point: FanPoint) -> F64 { point.x.atan2(@apex_distance - point.y) }
+
+// Adds the whole turns to `angle` that bring it nearest to `target`.
+pub fn nearest_turn(angle: F64, target: F64) -> F64 {
+  angle + tau * ((target - angle) / tau).round()
+}
+
+// Returns how far up the wall's slope the point is from the drawing's origin.
+fn Wall.climb(self, point: FanPoint) -> F64 {
+  // This is the difference of two distances from the apex, by way of the difference of their
+  // squares, because both can be huge.
+  squares = 2.0 * point.y * @apex_distance - point.length_squared()
+  @apex_side * squares / (@apex_distance + (point - @apex()).length())
+}
+
+// Rolls a point other than the apex onto the wall. A whole turn about the apex isn't a whole turn
+// about the wall, so the caller says which is meant: the point's angle is within pi of
+// `near_angle`.
+pub fn Wall.roll(self, point: FanPoint, near_angle: F64) -> Vec3<F64> {
+  around = nearest_turn(@angle(point), near_angle) / @sine
+  azimuth = @placement.azimuth.to_radians() + if @placement.is_inside { -around } else { around }
+  radius = (point - @apex()).length() * @sine
+  vec3(radius * azimuth.cos(), radius * azimuth.sin(), @placement.height + @climb(point) * @cosine)
+}

@@ -1,0 +1,51 @@
+import ./sites { Site }
+
+// Its slope is 500 long, and its fan is 216 degrees wide.
+const pointed = Cone { base_radius: 300.0, top_radius: 0.0, height: 400.0 }
+const funnel = Cone { base_radius: 0.0, top_radius: 300.0, height: 400.0 }
+
+fn Wall.land(self, x: F64, y: F64) -> Vec3<F64> { @roll(@to_fan(vec2(x, y)), 0.0) }
+
+fn is_at(point: Vec3<F64>, x: F64, y: F64, z: F64) -> Bool {
+  (point - vec3(x, y, z)).length() < 1e-9
+}
+
+test "the origin lands at the placement, and y goes up the slope" {
+  upright = Wall(pointed, Placement { height: 200.0, azimuth: 90.0 })
+  expect is_at(upright.land(0.0, 0.0), 0.0, 150.0, 200.0)
+  expect is_at(upright.land(0.0, 50.0), 0.0, 120.0, 240.0)
+  expect is_at(Wall(funnel, Placement { height: 200.0 }).land(0.0, 50.0), 180.0, 0.0, 240.0)
+}
+
+test "a quarter turn counterclockwise sends x up the slope" {
+  turned = Wall(pointed, Placement { height: 200.0, rotation: 90.0, is_inside: each(false, true) })
+  expect is_at(turned.land(50.0, 0.0), 120.0, 0.0, 240.0)
+}
+
+test "a quarter of the fan's rim goes a quarter of the way around" {
+  angle = (54.0).to_radians()
+  rim = Wall(pointed, Placement { height: 0.0 })
+  expect is_at(rim.land(500.0 * angle.sin(), 500.0 - 500.0 * angle.cos()), 0.0, 300.0, 0.0)
+}
+
+test "a cylinder, and a placement above the wall, are refused" {
+  cylinder = Cone { base_radius: 5.0, top_radius: 5.0, height: 9.0 }
+  expect Wall(cylinder, Placement { height: 1.0 }) fails :cylinder
+  expect Wall(pointed, Placement { height: 400.001 }) fails :above_top
+}
+
+test "points land on the cone, neither stretched nor mirrored" (site: Site, x: i8, y: i8) {
+  placed = site.wall()
+  drawn = vec2(F64(x) + 0.5, F64(y) + 0.25)
+  angle = placed.angle(placed.to_fan(drawn))
+  step = 1e-5
+  here = placed.roll(placed.to_fan(drawn), angle)
+  right = (placed.roll(placed.to_fan(drawn + vec2(step, 0.0)), angle) - here).scale(1.0 / step)
+  up = (placed.roll(placed.to_fan(drawn + vec2(0.0, step)), angle) - here).scale(1.0 / step)
+
+  expect here.xy().length().is_near(site.radius_at(here.z), 1e-9)
+  expect right.length().is_near(1.0, 1e-5) and up.length().is_near(1.0, 1e-5)
+  expect right.dot(up).is_near(0.0, 1e-2)
+  is_read_from_outside = right.cross(up).xy().dot(here.xy()) > 0.0
+  expect is_read_from_outside != site.is_inside
+}
