@@ -1,0 +1,91 @@
+// The file of flat outlines. A line `outline NAME` begins each, and a line `X Y` gives each corner.
+import vectors { Vec2, vec2 }
+
+// Corners are kept in whole millionths, so that the tests against the apex can be exact.
+pub const millionths = 1e6
+
+const max_coordinate = 1_000_000_000_000
+
+pub type Coordinate = Int where -max_coordinate <= it <= max_coordinate
+pub data Corner { x: Coordinate, y: Coordinate }
+
+pub fn Corner.point(self) -> Vec2<F64> { vec2(F64(@x) / millionths, F64(@y) / millionths) }
+
+// An outline is closed: a last segment goes from its last corner back to its first. No two
+// corners in a row are the same.
+pub data Outline { name: Text, corners: List<Corner> } where corners.size >= 2
+
+pub table Problem | message: Str {
+  not_utf8        | "this line isn't UTF-8"
+  bad_line        | "expected `outline NAME`, or a corner as two numbers with a space between them"
+  out_of_range    | "a coordinate has to be from -1000000 to 1000000"
+  no_outline      | "a corner has to come after a line `outline NAME`"
+  bad_name        | "an outline needs a name, with no control characters in it"
+  repeated_name   | "an earlier outline has this name"
+  too_few_corners | "this outline needs at least two different corners"
+  empty           | "the file ends without any outline"
+}
+
+pub data ParseError { line: Int, problem: Problem }
+
+type Entry = nothing | heading(Text) | corner(Corner)
+
+// An outline that's still being read, and the line of its heading.
+data Draft { line: Int, corners: List<Corner> = [] }
+
+pub fn parse(file: [u8]) -> List<Outline> {
+  var drafts = Map<Text, Draft>(), current: Text? = none, line = 0
+  for bytes in (file.strip_prefix("\u{feff}") else file).split('\n') {
+    line += 1
+    entry = parse_line(bytes) catch problem { fail ParseError { line, problem } }
+    match entry {
+      :nothing => {}
+      :heading(name) => {
+        if drafts.has(name) { fail ParseError { line, problem: :repeated_name } }
+        drafts[name] = Draft { line }
+        current = name
+      }
+      :corner(corner) => {
+        name = current else fail ParseError { line, problem: :no_outline }
+        edit draft = drafts.get(name) else panic("each heading adds a draft")
+        draft.corners.push(corner)
+      }
+    }
+  }
+
+  if drafts.is_empty() { fail ParseError { line, problem: :empty } }
+  drafts.map((name, draft) => finish(name, draft))
+}
+
+fn parse_line(bytes: [u8]) -> Entry {
+  line = (bytes.utf8() else fail Problem.not_utf8).trim()
+  if line.is_empty() or line.starts_with("#") { return :nothing }
+  match line.words().list() {
+    ["outline", ..] => :heading(parse_name(line.trim_prefix("outline").trim()))
+    [x, y] => :corner(Corner { x: parse_coordinate(x), y: parse_coordinate(y) })
+    else => fail Problem.bad_line
+  }
+}
+
+fn parse_name(name: Str) -> Text {
+  if name.is_empty() or name.chars.any(c => c.is_unsafe_to_print()) { fail Problem.bad_name }
+  name
+}
+
+fn parse_coordinate(word: Str) -> Coordinate {
+  number = word.to_float() else fail Problem.bad_line
+  (number * millionths).round().to_int(-max_coordinate, max_coordinate)
+    else fail Problem.out_of_range
+}
+
+// Drops the segments that have no length, such as the last if the first corner is repeated there.
+fn finish(name: Str, draft: Draft) -> Outline {
+  var corners = copy draft.corners
+  corners.dedup()
+  if corners.size > 1 and corners.first() == corners.last() { _ = corners.pop() }
+  if corners.size < 2 {
+    fail ParseError { line: draft.line, problem: :too_few_corners }
+  }
+
+  Outline { name, corners }
+}
