@@ -2,8 +2,8 @@
 //
 // The cone's axis is the z axis, and its base is at z = 0. A point goes from the drawing to the
 // fan, which is the wall unrolled, and from there to the wall. Neither step stretches anything.
-import math { tau }
 import vectors { Vec2, Vec3, vec2, vec3 }
+import ./angles { nearest_turn }
 
 // Within these ranges, the rounding of floats stays far below the millionths that are written out.
 pub type Distance = F64 where 0.0 <= it <= 1e6, "has to be from 0 to 1000000"
@@ -66,11 +66,6 @@ pub fn Wall.apex(self) -> FanPoint { vec2(0.0, @apex_distance) }
 
 // Returns the point's angle about the apex, from -pi to pi. The drawing's origin is at 0.
 pub fn Wall.angle(self, point: FanPoint) -> F64 { point.x.atan2(@apex_distance - point.y) }
-
-// Adds the whole turns to `angle` that bring it nearest to `target`.
-pub fn nearest_turn(angle: F64, target: F64) -> F64 {
-  angle + tau * ((target - angle) / tau).round()
-}
 
 // Returns how far up the wall's slope the point is from the drawing's origin.
 fn Wall.climb(self, point: FanPoint) -> F64 {
