@@ -1,4 +1,5 @@
 // Generated walls and placements, for the tests of several modules.
+import vectors { Vec3 }
 import ./wall { Cone, Placement, Wall }
 
 pub table Shape   | base_radius: F64 | top_radius: F64 | height: F64 {
@@ -39,4 +40,11 @@ pub fn Site.wall(self) -> Wall { Wall(@cone(), @placement()) }
 
 pub fn Site.radius_at(self, z: F64) -> F64 {
   @shape.base_radius + (@shape.top_radius - @shape.base_radius) * z / @shape.height
+}
+
+pub fn distance_to_chord(point: Vec3<F64>, start: Vec3<F64>, end: Vec3<F64>) -> F64 {
+  chord = end - start
+  if chord.length_squared() == 0.0 { return (point - start).length() }
+  share = ((point - start).dot(chord) / chord.length_squared()).clamp(0.0, 1.0)
+  (point - start.mix(end, share)).length()
 }

@@ -64,6 +64,9 @@ pub fn Wall.to_fan(self, drawn: Vec2<F64>) -> FanPoint {
 
 pub fn Wall.apex(self) -> FanPoint { vec2(0.0, @apex_distance) }
 
+// Returns the wall's curvature across its slope, at a distance of 1 from the apex.
+pub fn Wall.tightness(self) -> F64 { @cosine / @sine }
+
 // Returns the point's angle about the apex, from -pi to pi. The drawing's origin is at 0.
 pub fn Wall.angle(self, point: FanPoint) -> F64 { point.x.atan2(@apex_distance - point.y) }
 
