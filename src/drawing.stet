@@ -4,12 +4,18 @@ import vectors { Vec2, vec2 }
 // Corners are kept in whole millionths, so that the tests against the apex can be exact.
 pub const millionths = 1e6
 
-const max_coordinate = 1_000_000_000_000
+pub const max_coordinate = 1_000_000_000_000
 
 pub type Coordinate = Int where -max_coordinate <= it <= max_coordinate
 pub data Corner { x: Coordinate, y: Coordinate }
 
 pub fn Corner.point(self) -> Vec2<F64> { vec2(F64(@x) / millionths, F64(@y) / millionths) }
+
+pub Corner is Shown {
+  fn text(self) -> Text {
+    "({@point().x.without_exponent()}, {@point().y.without_exponent()})"
+  }
+}
 
 // An outline is closed: a last segment goes from its last corner back to its first. No two
 // corners in a row are the same.

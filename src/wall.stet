@@ -29,6 +29,7 @@ pub table Mistake | message: Str {
 pub type FanPoint = Vec2<F64>
 
 pub type Wall {
+  height: Height,
   placement: Placement,
   apex_side: F64,  // 1 if the apex is above the base, and -1 if the wall widens upward
   sine: F64,       // of the angle between the wall and its axis
@@ -48,6 +49,7 @@ pub fn Wall.new(cone: Cone, placement: Placement) -> Wall {
   radius = cone.base_radius * (1.0 - share) + cone.top_radius * share
   rotation = placement.rotation.to_radians()
   Wall {
+    height: cone.height,
     placement,
     apex_side: narrowing.sign(),
     sine,
@@ -64,6 +66,10 @@ pub fn Wall.to_fan(self, drawn: Vec2<F64>) -> FanPoint {
 
 pub fn Wall.apex(self) -> FanPoint { vec2(0.0, @apex_distance) }
 
+pub fn Wall.apex_in_drawing(self) -> Vec2<F64> {
+  vec2(@rotation.y, @rotation.x) * (@apex_distance * @apex_side)
+}
+
 // Returns the wall's curvature across its slope, at a distance of 1 from the apex.
 pub fn Wall.tightness(self) -> F64 { @cosine / @sine }
 
@@ -77,6 +83,13 @@ fn Wall.climb(self, point: FanPoint) -> F64 {
   squares = 2.0 * point.y * @apex_distance - point.length_squared()
   @apex_side * squares / (@apex_distance + (point - @apex()).length())
 }
+
+// These two measure along the slope, and are negative for a point that's on the wall.
+pub fn Wall.past_top(self, point: FanPoint) -> F64 {
+  @climb(point) - (@height - @placement.height) / @cosine
+}
+
+pub fn Wall.past_base(self, point: FanPoint) -> F64 { -@climb(point) - @placement.height / @cosine }
 
 // Rolls a point other than the apex onto the wall. A whole turn about the apex isn't a whole turn
 // about the wall, so the caller says which is meant: the point's angle is within pi of

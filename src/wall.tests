@@ -49,3 +49,8 @@ test "points land on the cone, neither stretched nor mirrored" (site: Site, x: i
   is_read_from_outside = right.cross(up).xy().dot(here.xy()) > 0.0
   expect is_read_from_outside != site.is_inside
 }
+
+test "the apex is in the same place in the drawing as in the fan" (site: Site) {
+  placed = site.wall()
+  expect (placed.to_fan(placed.apex_in_drawing()) - placed.apex()).length() < 1e-7
+}

@@ -1,0 +1,59 @@
+import vectors { Vec2, vec2 }
+import ./sites { Site }
+import ./wall { Cone, Placement }
+
+// On both, the origin is 250 along the slope from the top and from the base.
+const pointed = Cone { base_radius: 300.0, top_radius: 0.0, height: 400.0 }
+const funnel = Cone { base_radius: 0.0, top_radius: 300.0, height: 400.0 }
+
+// Its apex is 500 from the origin, and its top is 250.
+const cut_short = Cone { base_radius: 450.0, top_radius: 150.0, height: 400.0 }
+
+fn messages(cone: Cone, file: Str) -> List<Text> {
+  placed = Wall(cone, Placement { height: 200.0 })
+  rejections(placed, drawing.parse(file)).map(rejection => rejection.message())
+}
+
+test "every outline that's at fault is named, and no other" {
+  file = "outline A\n-50 250\n50 250\n0 100\n"
+    + "outline B\n0 0\n50 0\n0 50\n"
+    + "outline C\n-50 200\n50 200\n0 300\n"
+  expect messages(pointed, file) == [
+    "outline \"A\" touches or crosses the apex, on its segment from (-50, 250) to (50, 250)",
+    "outline \"C\" encloses the apex",
+  ]
+}
+
+test "a funnel's apex is below the lettering" {
+  expect messages(funnel, "outline A\n-50 -200\n50 -200\n0 -300")
+    == ["outline \"A\" encloses the apex"]
+  expect messages(funnel, "outline A\n0 0\n0 260")
+    == ["outline \"A\" runs 10 past the top of the wall"]
+}
+
+test "the apex is reported even where the wall stops short of it" {
+  expect messages(cut_short, "outline A\n-600 0\n600 0\n0 999")
+    == ["outline \"A\" encloses the apex"]
+}
+
+test "a segment can run past the top between corners that are on the wall" {
+  expect messages(cut_short, "outline A\n-200 260.5\n200 260.5")
+    == ["outline \"A\" runs 10.5 past the top of the wall"]
+}
+
+test "an outline may reach the wall's edges, but not pass them" {
+  expect messages(cut_short, "outline A\n-200 250\n200 250\n0 -250").is_empty()
+  expect messages(cut_short, "outline A\n0 0\n0 -250.00001")
+    == ["outline \"A\" runs 0.00001 past the base of the wall"]
+}
+
+test "rounding never hides a crossing of the apex" (site: Site, heading: u16, length: u8) {
+  // This one's apex is further off than a drawing can reach.
+  if site.shape is :nearly_cylinder { return }
+  placed = site.wall()
+  along = vec2(F64(heading).cos(), F64(heading).sin()) * (F64(length) + 1.0)
+  start = placed.apex_in_drawing() - along
+  end = placed.apex_in_drawing() + along * 0.37
+  outlines = drawing.parse("outline A\n{start.x} {start.y}\n{end.x} {end.y}")
+  expect objection_to(placed, outlines[0]) is some(:touches_apex(_, _))
+}
