@@ -1,5 +1,5 @@
 // Angles about the apex, which go on counting past a whole turn.
-import math { tau }
+import math { pi, tau }
 
 // Adds the whole turns to `angle` that bring it nearest to `target`.
 pub fn nearest_turn(angle: F64, target: F64) -> F64 {
@@ -27,6 +27,41 @@ pub fn Span.of(angles: [F64]) -> Span {
 }
 
 pub fn Span.middle(self) -> F64 { (@low + @high) / 2.0 }
+
+// Returns the middle of the widest range of angles from 0 to tau that no span covers, on any turn.
+// Returns pi if they cover every angle.
+pub fn widest_gap(spans: [Span]) -> F64 {
+  var first_turn = spans.map(span => {
+    low = span.low.floor_mod(tau)
+    Span { low, high: low + (span.high - span.low) }
+  })
+
+  first_turn.sort_by(span => span.low)
+
+  var covered = 0.0, widest = Span { low: pi, high: pi }
+  for span in first_turn { covered = max(covered, span.high - tau) }
+  first_turn.push(Span { low: tau, high: tau })
+  for span in first_turn {
+    if span.low - covered > widest.high - widest.low {
+      widest = Span { low: covered, high: span.low }
+    }
+
+    covered = max(covered, span.high)
+  }
+
+  widest.middle()
+}
+
+test "the widest gap is found among spans that are unsorted, nested or across 0" {
+  spans = [
+    Span { low: 3.0, high: 4.0 },
+    Span { low: -1.0, high: 1.0 },
+    Span { low: 0.2, high: 0.4 },
+  ]
+  expect widest_gap(spans).is_near(2.0, 1e-12)
+  expect widest_gap([Span { low: 0.5, high: 4.0 }]).is_near((4.0 + tau) / 2.0, 1e-12)
+  expect widest_gap([Span { low: -4.0, high: 1.0 }, Span { low: 0.0, high: 3.0 }]) == pi
+}
 
 test "unwrapping follows an outline across the half turn" {
   expect unwrap([3.0, -3.0, -1.0, -3.0, 3.0]) == [3.0, tau - 3.0, tau - 1.0, tau - 3.0, 3.0]

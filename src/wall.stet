@@ -2,6 +2,7 @@
 //
 // The cone's axis is the z axis, and its base is at z = 0. A point goes from the drawing to the
 // fan, which is the wall unrolled, and from there to the wall. Neither step stretches anything.
+import math { tau }
 import vectors { Vec2, Vec3, vec2, vec3 }
 import ./angles { nearest_turn }
 
@@ -75,6 +76,9 @@ pub fn Wall.tightness(self) -> F64 { @cosine / @sine }
 
 // Returns the point's angle about the apex, from -pi to pi. The drawing's origin is at 0.
 pub fn Wall.angle(self, point: FanPoint) -> F64 { point.x.atan2(@apex_distance - point.y) }
+
+// Returns the angle about the apex that goes once around the wall.
+pub fn Wall.fan_angle(self) -> F64 { tau * @sine }
 
 // Returns how far up the wall's slope the point is from the drawing's origin.
 fn Wall.climb(self, point: FanPoint) -> F64 {

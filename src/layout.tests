@@ -1,0 +1,94 @@
+import vectors { vec2 }
+import ./sites { Site }
+import ./wall { Cone, Placement }
+
+// Its fan is 288 degrees wide. The origin is on the rim, and the apex is at (0, 500).
+fn on_roof(file: Str) -> Layout {
+  roof = Cone { base_radius: 400.0, top_radius: 0.0, height: 300.0 }
+  Layout(Wall(roof, Placement { height: 0.0 }), drawing.parse(file))
+}
+
+// Returns a stroke between two angles about the roof's apex.
+fn stroke(name: Str, from_degrees: Int, to_degrees: Int) -> Text {
+  ends = [from_degrees, to_degrees].map(degrees => {
+    angle = F64(degrees).to_radians()
+    "{300.0 * angle.sin()} {500.0 - 300.0 * angle.cos()}\n"
+  })
+
+  "outline {name}\n{ends.join("")}"
+}
+
+fn Layout.points(self, name: Str, tolerance: Tolerance) -> List<Point> {
+  var points = List<Point>()
+  @trace(tolerance, (outline, point) => {
+    if outline == name { points.push(point) }
+  })
+
+  points
+}
+
+fn length_of(points: [Point]) -> F64 {
+  var length = 0.0
+  for i in 1..points.size {
+    length += (points[i].position - points[i - 1].position).length()
+  }
+
+  length
+}
+
+test "an outline has each of its corners, and closes" {
+  points = on_roof("outline A\n0 100\n120 100\n0 190").points("A", 1000.0)
+  expect points.map(point => (point.flat.x, point.flat.y, point.distance))
+    == [(0.0, 100.0, 0.0), (120.0, 100.0, 120.0), (0.0, 190.0, 270.0), (0.0, 100.0, 360.0)]
+  expect points[0].position == points[3].position
+}
+
+test "one rejected outline stops the whole drawing" {
+  expect on_roof("outline A\n0 100\n0 200\noutline B\n0 400\n0 600") fails Rejected { .. }
+}
+
+test "an outline that passes behind the apex keeps its length" {
+  points = on_roof("outline A\n-90 550\n90 550\n90 650\n-90 650").points("A", 1e-4)
+  expect length_of(points).is_near(560.0, 1e-3)
+}
+
+test "letters on both sides of the line behind the apex stay together" {
+  way = each(1, -1)
+  layout = on_roof(
+    stroke("A", 0, 100 * way)
+      + stroke("B", 100 * way, 179 * way)
+      + stroke("C", 181 * way, 250 * way)
+  )
+  gap = layout.points("B", 1000.0)[1].position - layout.points("C", 1000.0)[0].position
+  expect gap.length().is_near(300.0 * (2.0).to_radians(), 0.01)
+  expect not layout.goes_past_a_full_turn()
+}
+
+test "a letter behind the apex keeps its hole, wherever each begins" {
+  layout = on_roof(stroke("letter", 170, 190) + stroke("hole", 190, 175))
+  gap = layout.points("letter", 1000.0)[1].position - layout.points("hole", 1000.0)[0].position
+  expect gap.length() < 1e-9
+}
+
+test "a drawing that's wider than the fan is noticed" {
+  expect not on_roof(stroke("A", 0, 143) + stroke("B", 0, -144)).goes_past_a_full_turn()
+  expect on_roof(stroke("A", 0, 145) + stroke("B", 0, -144)).goes_past_a_full_turn()
+}
+
+test "the points of any outline add up to its flat length" (site: Site, points: [(i8, i8); 4]) {
+  var file = "outline A\n", flat_length = 0.0
+  corners = List.filled_by(4, i => vec2(F64(points[i].0) + 0.1 * F64(i), F64(points[i].1)))
+  for i, corner in corners {
+    file += "{corner.x} {corner.y}\n"
+    flat_length += (corners[(i + 1) % 4] - corner).length()
+  }
+
+  layout = Layout(site.wall(), drawing.parse(file)) catch Rejected(_) { return }
+  traced = layout.points("A", 1e-3)
+
+  // Each chord is a little shorter than its arc.
+  shortfall = flat_length - length_of(traced)
+  expect -1e-6 <= shortfall <= 2e-3 * F64(traced.size)
+  expect traced[traced.size - 1].distance.is_near(flat_length, 1e-6)
+  expect traced.all(point => -1e-6 <= point.position.z <= site.shape.height + 1e-6)
+}
