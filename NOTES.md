@@ -11,3 +11,12 @@
 3. An outline that touches, crosses or encloses the apex is rejected by name, even if its corners are well clear.
 4. The lettering lands where I placed it, upright and not mirrored, and isn't torn apart.
 5. I get the whole sign or nothing, and my drawing is never overwritten.
+
+## Other rules
+- A cylinder has no apex and is refused, as is any wall whose radii differ by less than a millionth of its height.
+- An outline may reach the wall's edge, and pass it by up to 0.000001 for rounding.
+- An outline gets one reason for its rejection: the apex first, then the top, then the base.
+- A drawing may go on around the back of the wall. If it spans more than a full turn, it's written with a warning that it may overlap itself.
+- Lettering behind the apex could be rolled either way around. The sheet is slit in the widest empty wedge about the apex, so that letters stay together. If there's no empty wedge, each outline goes around the side that its middle is on, and the warning above is given.
+- A corner that repeats the one before it, or a last corner that repeats the first, is dropped.
+- A name is the rest of its line, can't hold control characters, and is written to the CSV unchanged, apart from quoting.
