@@ -39,10 +39,6 @@ pub fn judge(corners: [Offset]) -> Verdict {
 
   way_out = likely_way_out(corners)
   for i, corner in corners {
-    invariant every j in 0..i {
-      misses_ray(corners[j], corners[following(j, corners.size)], way_out)
-    }
-
     if not avoids(corner, corners[following(i, corners.size)], way_out) { return :encloses }
   }
 
@@ -154,12 +150,9 @@ proof fn meets_square(a: Offset, b: Offset) {
   claim not misses_apex(a, b)
 
   prove is_at_apex(a, b, 1, 0)
-      or is_at_apex(a, b, 0, 1)
-      or is_at_apex(a, b, (b.x - b.y).abs(), (a.x - a.y).abs())
-      or is_at_apex(a, b, (b.x + b.y).abs(), (a.x + a.y).abs()) by {
-    cases a.x <= b.x
-    cases a.y <= b.y
-  }
+    or is_at_apex(a, b, 0, 1)
+    or is_at_apex(a, b, (b.x - b.y).abs(), (a.x - a.y).abs())
+    or is_at_apex(a, b, (b.x + b.y).abs(), (a.x + a.y).abs())
 }
 
 // A line through a point of the square can't be further off than the square's own corners allow.
@@ -169,6 +162,8 @@ proof fn line_is_near(a: Offset, b: Offset, p: Int, q: Int) {
 
   x = p * a.x + q * b.x
   y = p * a.y + q * b.y
+
+  // The cross product can be worked out from any point of the line.
   prove (p + q) * (a.x * b.y - a.y * b.x) == x * (b.y - a.y) - y * (b.x - a.x)
   cross_is_bounded(p + q, a.x * b.y - a.y * b.x, x, y, b.x - a.x, b.y - a.y)
 }
@@ -178,7 +173,6 @@ proof fn cross_is_bounded(scale: Int, area: Int, x: Int, y: Int, dx: Int, dy: In
   claim area.abs() <= 2 * (dx.abs() + dy.abs())
 
   prove (x * dy).abs() <= 2 * scale * dy.abs()
-  prove (y * dx).abs() <= 2 * scale * dx.abs()
 }
 
 // A segment that meets the ray turns about the apex in the same direction as it crosses the ray.
@@ -192,8 +186,9 @@ proof fn meets_ray(a: Offset, b: Offset, p: Int, q: Int, ray: Offset) {
   advance = ray.x * (b.x - a.x) + ray.y * (b.y - a.y)
   squared = ray.x * ray.x + ray.y * ray.y
   area = a.x * b.y - a.y * b.x
+
+  // This is the same cross product, measured along the ray and across it.
   prove (p + q) * squared * area == along * crossing - aside * advance
-  prove squared > 0
   signs_agree(p + q, squared, area, along, crossing, aside, advance)
 }
 

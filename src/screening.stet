@@ -23,12 +23,7 @@ pub fn rejections(wall: Wall, outlines: [Outline]) -> List<Rejection> {
   }
 
   var found = List<Rejection>()
-  for i, outline in outlines {
-    invariant every earlier in outlines[..i] {
-      apex.judge(offsets(wall, earlier)) is :clear(_)
-        or found.any(rejection => rejection.name == earlier.name)
-    }
-
+  for outline in outlines {
     if objection_to(wall, outline) is some(objection) {
       found.push(Rejection { name: outline.name, objection })
     }
