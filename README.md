@@ -59,6 +59,6 @@ Proved:
 - Choosing where a piece ends always finishes and moves forward, and the piece's computed error bound is within the tolerance, unless the piece is only about a millionth long.
 
 Only tested:
-- That the computed bound holds for the true curve. The tests measure chord errors on generated walls and close to the apex, both inside the program and from its printed points.
+- That the computed bound holds for the true curve, and that the points written are the ends of those pieces. The tests measure chord errors on generated walls and close to the apex, both inside the program and from its printed points.
 - That points are on the wall where they were placed, with true lengths, not mirrored and not torn apart, and that an outline past an edge is rejected.
 - Reading the outlines, writing the CSV, that `-o` saves all or nothing, and that it won't overwrite the named file of outlines.

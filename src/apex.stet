@@ -76,10 +76,10 @@ fn touches(a: Offset, b: Offset) -> Bool {
   reach = margin * (i128((b.x - a.x).abs()) + i128((b.y - a.y).abs()))
   is_line_near = -reach <= cross(a, b) <= reach
   proof if is_line_near { meets_square(a, b) }
-  prove every p: Int, q: Int {
-    if is_at_apex(a, b, p, q) { is_line_near }
+  prove every w: Weights {
+    if is_at_apex(a, b, w) { is_line_near }
   } by {
-    if is_at_apex(a, b, p, q) { line_is_near(a, b, p, q) }
+    if is_at_apex(a, b, w) { line_is_near(a, b, w) }
   }
 
   is_line_near
@@ -95,10 +95,10 @@ fn avoids(a: Offset, b: Offset, ray: Offset) -> Bool {
 
   // The segment meets the ray's line at one point, which has to be behind the apex.
   is_behind = if a_side < b_side { cross(a, b) < 0 } else { cross(a, b) > 0 }
-  prove every p: Int, q: Int {
-    if is_on_ray(a, b, p, q, ray) { not is_behind }
+  prove every w: Weights {
+    if is_on_ray(a, b, w, ray) { not is_behind }
   } by {
-    if is_on_ray(a, b, p, q, ray) { meets_ray(a, b, p, q, ray) }
+    if is_on_ray(a, b, w, ray) { meets_ray(a, b, w, ray) }
   }
 
   is_behind
@@ -108,8 +108,11 @@ fn cross(a: Offset, b: Offset) -> i128 { i128(a.x) * i128(b.y) - i128(a.y) * i12
 
 fn dot(a: Offset, b: Offset) -> i128 { i128(a.x) * i128(b.x) + i128(a.y) * i128(b.y) }
 
-// What the claims mean. They name a point of the segment from a to b by two weights, as
-// (p a + q b) / (p + q).
+// What the claims mean.
+
+// This names the point (p a + q b) / (p + q) of the segment from a to b. The weights have no upper
+// limit, since those of the point where a segment crosses a ray may not fit in 64 bits.
+spec data Weights { p: Int, q: Int }
 
 pub spec fn clear_of_apex(corners: [Offset]) -> Bool {
   every i in 0..corners.size { misses_apex(corners[i], corners[following(i, corners.size)]) }
@@ -122,25 +125,25 @@ pub spec fn clear_of_ray(corners: [Offset], ray: Offset) -> Bool {
 }
 
 spec fn misses_apex(a: Offset, b: Offset) -> Bool {
-  every p: Int, q: Int { not is_at_apex(a, b, p, q) }
+  every w: Weights { not is_at_apex(a, b, w) }
 }
 
 spec fn misses_ray(a: Offset, b: Offset, ray: Offset) -> Bool {
-  every p: Int, q: Int { not is_on_ray(a, b, p, q, ray) }
+  every w: Weights { not is_on_ray(a, b, w, ray) }
 }
 
-spec fn are_weights(p: Int, q: Int) -> Bool { p >= 0 and q >= 0 and p + q > 0 }
+spec fn are_weights(w: Weights) -> Bool { w.p >= 0 and w.q >= 0 and w.p + w.q > 0 }
 
-spec fn is_at_apex(a: Offset, b: Offset, p: Int, q: Int) -> Bool {
-  x = p * a.x + q * b.x
-  y = p * a.y + q * b.y
-  are_weights(p, q) and x.abs() <= 2 * (p + q) and y.abs() <= 2 * (p + q)
+spec fn is_at_apex(a: Offset, b: Offset, w: Weights) -> Bool {
+  x = w.p * a.x + w.q * b.x
+  y = w.p * a.y + w.q * b.y
+  are_weights(w) and x.abs() <= 2 * (w.p + w.q) and y.abs() <= 2 * (w.p + w.q)
 }
 
-spec fn is_on_ray(a: Offset, b: Offset, p: Int, q: Int, ray: Offset) -> Bool {
-  x = p * a.x + q * b.x
-  y = p * a.y + q * b.y
-  are_weights(p, q) and ray.x * y == ray.y * x and ray.x * x + ray.y * y >= 0
+spec fn is_on_ray(a: Offset, b: Offset, w: Weights, ray: Offset) -> Bool {
+  x = w.p * a.x + w.q * b.x
+  y = w.p * a.y + w.q * b.y
+  are_weights(w) and ray.x * y == ray.y * x and ray.x * x + ray.y * y >= 0
 }
 
 // The point that's deepest in the square is an end of the segment, or on one of the diagonals.
@@ -149,23 +152,23 @@ proof fn meets_square(a: Offset, b: Offset) {
   require (a.x * b.y - a.y * b.x).abs() <= 2 * ((b.x - a.x).abs() + (b.y - a.y).abs())
   claim not misses_apex(a, b)
 
-  prove is_at_apex(a, b, 1, 0)
-    or is_at_apex(a, b, 0, 1)
-    or is_at_apex(a, b, (b.x - b.y).abs(), (a.x - a.y).abs())
-    or is_at_apex(a, b, (b.x + b.y).abs(), (a.x + a.y).abs())
+  prove is_at_apex(a, b, Weights { p: 1, q: 0 })
+    or is_at_apex(a, b, Weights { p: 0, q: 1 })
+    or is_at_apex(a, b, Weights { p: (b.x - b.y).abs(), q: (a.x - a.y).abs() })
+    or is_at_apex(a, b, Weights { p: (b.x + b.y).abs(), q: (a.x + a.y).abs() })
 }
 
 // A line through a point of the square can't be further off than the square's own corners allow.
-proof fn line_is_near(a: Offset, b: Offset, p: Int, q: Int) {
-  require is_at_apex(a, b, p, q)
+proof fn line_is_near(a: Offset, b: Offset, w: Weights) {
+  require is_at_apex(a, b, w)
   claim (a.x * b.y - a.y * b.x).abs() <= 2 * ((b.x - a.x).abs() + (b.y - a.y).abs())
 
-  x = p * a.x + q * b.x
-  y = p * a.y + q * b.y
+  x = w.p * a.x + w.q * b.x
+  y = w.p * a.y + w.q * b.y
 
   // The cross product can be worked out from any point of the line.
-  prove (p + q) * (a.x * b.y - a.y * b.x) == x * (b.y - a.y) - y * (b.x - a.x)
-  cross_is_bounded(p + q, a.x * b.y - a.y * b.x, x, y, b.x - a.x, b.y - a.y)
+  prove (w.p + w.q) * (a.x * b.y - a.y * b.x) == x * (b.y - a.y) - y * (b.x - a.x)
+  cross_is_bounded(w.p + w.q, a.x * b.y - a.y * b.x, x, y, b.x - a.x, b.y - a.y)
 }
 
 proof fn cross_is_bounded(scale: Int, area: Int, x: Int, y: Int, dx: Int, dy: Int) {
@@ -176,20 +179,20 @@ proof fn cross_is_bounded(scale: Int, area: Int, x: Int, y: Int, dx: Int, dy: In
 }
 
 // A segment that meets the ray turns about the apex in the same direction as it crosses the ray.
-proof fn meets_ray(a: Offset, b: Offset, p: Int, q: Int, ray: Offset) {
-  require is_on_ray(a, b, p, q, ray), cross(ray, a) != cross(ray, b)
+proof fn meets_ray(a: Offset, b: Offset, w: Weights, ray: Offset) {
+  require is_on_ray(a, b, w, ray), cross(ray, a) != cross(ray, b)
   claim if cross(ray, a) < cross(ray, b) { cross(a, b) >= 0 } else { cross(a, b) <= 0 }
 
-  along = ray.x * (p * a.x + q * b.x) + ray.y * (p * a.y + q * b.y)
-  aside = ray.x * (p * a.y + q * b.y) - ray.y * (p * a.x + q * b.x)
+  along = ray.x * (w.p * a.x + w.q * b.x) + ray.y * (w.p * a.y + w.q * b.y)
+  aside = ray.x * (w.p * a.y + w.q * b.y) - ray.y * (w.p * a.x + w.q * b.x)
   crossing = ray.x * (b.y - a.y) - ray.y * (b.x - a.x)
   advance = ray.x * (b.x - a.x) + ray.y * (b.y - a.y)
   squared = ray.x * ray.x + ray.y * ray.y
   area = a.x * b.y - a.y * b.x
 
   // This is the same cross product, measured along the ray and across it.
-  prove (p + q) * squared * area == along * crossing - aside * advance
-  signs_agree(p + q, squared, area, along, crossing, aside, advance)
+  prove (w.p + w.q) * squared * area == along * crossing - aside * advance
+  signs_agree(w.p + w.q, squared, area, along, crossing, aside, advance)
 }
 
 proof fn signs_agree(
