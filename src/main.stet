@@ -8,6 +8,18 @@ import ./points_file
 import ./split { Tolerance }
 import ./wall { Cone, Degrees, Distance, Height, Placement, Wall }
 
+// Nothing is written unless every outline was accepted.
+claim before io.save_or_print(_, _) { Layout.new returned _ }
+
+// Nor is it written to a place that wasn't first found to hold no drawing.
+claim before io.save_or_print(out, _) {
+  last would_overwrite_drawing(checked) returned false and identical(checked, out)
+}
+
+// There's no other way to change a file, or to print anything but the help.
+claim never uses files except [files.read, io.save_or_print]
+claim never uses Stdout except [io.save_or_print, cli.read, cli.report]
+
 // Rolls flat outlines onto a conical wall, and writes their points in three dimensions as CSV.
 // FILE, or standard input, has a line `outline NAME` for each outline, and then a line `X Y` for
 // each of its corners. All lengths are in one unit, such as millimeters.
@@ -65,14 +77,39 @@ fn refuse_to_overwrite(file: Path, out: Path) {
   if is_same { fail Failure.bad_input("--out is the file of outlines") }
 }
 
-fn run(options: Options) {
-  // Nothing is written unless every outline was accepted.
-  claim before io.save_or_print(_, _) { Layout.new returned _ }
+// A drawing that comes through standard input has no name to compare, and after a pipe there's no
+// telling which file it came from. So this goes by what's in the file that the points would go to.
+fn holds_drawing(out: Path?) -> Bool {
+  path: Path = out else "/dev/stdout"
 
+  // Reading a pipe or a terminal could wait forever.
+  if io.stat(path)?.kind != :file { return false }
+  var reader = io.reader(path)
+  while reader.read_line() is some(line) {
+    if not drawing.is_ignored(line) { return drawing.is_heading(line) }
+  }
+
+  false
+}
+
+fn would_overwrite_drawing(out: Path?) -> Bool {
+  holds_drawing(out) catch e {
+    // What this user may not read isn't the drawing that they gave us.
+    if e.reason is :denied { return false }
+    fail Failure.write_failed("couldn't write the points: {e}")
+  }
+}
+
+fn run(options: Options) {
   placed_wall = place_wall(options)
   outlines = read_outlines(options.file?.path())
   if options.file is some(file) and options.out is some(out) {
     refuse_to_overwrite(file.path(), out.path())
+  }
+
+  destination = options.out?.path()
+  if would_overwrite_drawing(destination) {
+    fail Failure.bad_input("the points would overwrite a file of outlines")
   }
 
   placed = Layout(placed_wall, outlines)
@@ -82,10 +119,7 @@ fn run(options: Options) {
     )
   }
 
-  io.save_or_print(
-    options.out?.path(),
-    add => points_file.write(placed, options.tolerance, add),
-  ) catch e {
+  io.save_or_print(destination, add => points_file.write(placed, options.tolerance, add)) catch e {
     fail Failure.write_failed("couldn't write the points: {e}")
   }
 }

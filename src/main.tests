@@ -1,6 +1,6 @@
 // These tests run the real main on a simulated machine.
 import server/scenarios {
-  CommandResult, check_all_or_nothing, read_file, run_command, start_command,
+  CommandResult, check_all_or_nothing, read_file, run_command, start_command, write_file,
 }
 
 // The origin is 250 from the apex, where the radius is 150.
@@ -98,6 +98,28 @@ test "input that can't be used is refused with 2" with scenarios {
       run = run_command("{cone} --tolerance 1 {option} in")
       expect run.exit_code == 2 and run.stdout == ""
     }
+  })
+}
+
+test "a drawing isn't overwritten when it comes through standard input" with scenarios {
+  file = each("", "\u{feff}", "# A sign\r\n\r\n  ", "#{"-".repeat(70_000)}\n") + stroke
+  with_tool(() => {
+    write_file("sign", file)
+
+    // The second is what's left of the drawing after a filter.
+    for input in [file, stroke] {
+      expect run_command("{cone} --tolerance 1 -o sign", input: input)
+        == refusal(2, "the points would overwrite a file of outlines")
+      expect read_file("sign") == file
+    }
+  })
+}
+
+test "earlier points, and any other file that isn't a drawing, are replaced" with scenarios {
+  with_tool(() => {
+    write_file("out", each(stroke_points + stroke, "", "# notes\n", "outlines to do\n"))
+    expect run_command("{cone} --tolerance 1 -o out", input: stroke) == CommandResult {}
+    expect read_file("out") == stroke_points
   })
 }
 

@@ -30,6 +30,21 @@ ln -s in link
 expect_exit 2 map in -o link
 expect_text in 'outline I'
 
+# However the drawing gets in and the points get out, the drawing is left as it was.
+cp in original
+for command in 'map -o in < in' 'map -o link < in' 'map -o in < link' 'map -o in <> in' \
+    'cat in | map -o in' 'map in >> in' 'map in 1<> in' 'map -o /dev/fd/3 < in 3<> in'; do
+  expect_exit 2 eval "($command)"
+  cmp in original
+done
+
+# Looking at where the points go doesn't get in the way of a file, a pipe or a device.
+for command in 'map -o points.csv < in && cat points.csv' 'map < in' 'map in | cat' \
+    'map in -o /dev/stdout | cat' 'map in > /dev/null && map in >> out'; do
+  expect_exit 0 eval "($command)"
+  cmp out points.csv
+done
+
 printf 'outline O\n-50 200\n50 200\n0 300\n' > ring
 expect_exit 1 map ring
 expect_text err 'outline "O" encloses the apex'
