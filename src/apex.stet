@@ -1,13 +1,12 @@
-// Whether an outline keeps clear of the apex. It's cleared only by tests on whole numbers, which
+// Whether an outline keeps clear of the apex. It's decided only by tests on whole numbers, which
 // don't round.
-import math { pi }
-import ./angles { Span }
+import ./bearings { Bearing, Direction, is_open, place, side }
 
 pub const max_offset = 2_000_000_000_000_000_000
 
 pub type Component = Int where -max_offset <= it <= max_offset
 
-// A point of the drawing relative to the apex, in millionths, or a direction from the apex.
+// A point of the drawing relative to the apex, in millionths.
 pub data Offset { x: Component, y: Component }
 
 // The apex counts as a square that reaches this far each way. The apex and the corners were each
@@ -15,7 +14,7 @@ pub data Offset { x: Component, y: Component }
 const margin = 2
 
 pub type Verdict =
-  | clear(way_out: Offset)  // A ray from the apex in this direction never meets the outline.
+  | clear
   | touches(segment: Size)  // This covers crossing, too.
   | encloses
 
@@ -28,8 +27,10 @@ pub fn judge(corners: [Offset]) -> Verdict {
     i < corners.size and not misses_apex(corners[i], corners[following(i, corners.size)])
   }
 
-  // An outline that's cleared doesn't enclose the apex, since there's a straight way out.
-  claim if result is :clear(way_out) { clear_of_ray(corners, way_out) }
+  // Otherwise it's cleared if there's a straight way out from the apex, however narrow, and is
+  // said to enclose the apex if it's in the way in every direction.
+  claim (result is :clear) == (clear_of_apex(corners) and has_way_out(corners))
+  claim (result is :encloses) == (clear_of_apex(corners) and not has_way_out(corners))
 
   for i, corner in corners {
     invariant every j in 0..i { misses_apex(corners[j], corners[following(j, corners.size)]) }
@@ -37,12 +38,7 @@ pub fn judge(corners: [Offset]) -> Verdict {
     if touches(corner, corners[following(i, corners.size)]) { return :touches(i) }
   }
 
-  way_out = likely_way_out(corners)
-  for i, corner in corners {
-    if not avoids(corner, corners[following(i, corners.size)], way_out) { return :encloses }
-  }
-
-  :clear(way_out)
+  if encloses(corners) { :encloses } else { :clear }
 }
 
 // Returns the index of the corner at which segment i ends.
@@ -53,18 +49,35 @@ pub fn following(i: Size, count: Size) -> Size {
   if i + 1 < count { i + 1 } else { 0 }
 }
 
-// Returns the direction opposite the middle of the angles that the outline covers. If any direction
-// is open, this one is.
-fn likely_way_out(corners: [Offset]) -> Offset {
+// Follows the outline with a pointer from the apex, and asks whether that sweeps a whole turn.
+fn encloses(corners: [Offset]) -> Bool {
   require corners.size > 0
+  proved require clear_of_apex(corners)
+  claim result == not has_way_out(corners)
 
-  swept = angles.unwrap(corners.map(corner => F64(corner.y).atan2(F64(corner.x))))
-  opposite = Span.of(swept).middle() + pi
-  Offset { x: direction_component(opposite.cos()), y: direction_component(opposite.sin()) }
-}
+  var bearing = Bearing { turns: 0, toward: corners[0] }, low = bearing, high = bearing
+  proof ends_are_not_opposite(corners[0], corners[following(0, corners.size)])
+  for i in 0..corners.size {
+    invariant bearing.toward == corners[if i < corners.size { i } else { 0 }]
+    invariant bearing.is_proper() and low.is_proper() and high.is_proper()
+    invariant every ray: Direction {
+      if ray.is_proper() { place(low, ray) <= place(bearing, ray) <= place(high, ray) }
+    }
 
-fn direction_component(unit: F64) -> Component {
-  (unit * 1e15).round().to_int(-max_offset, max_offset) else panic("a sine is from -1 to 1")
+    invariant every ray: Direction {
+      if ray.is_proper() and i > 0 { is_open(low, high, ray) == clear_so_far(corners, i, ray) }
+    }
+
+    invariant if i == 0 { low == bearing and high == bearing }
+
+    next = bearing.swung_to(corners[following(i, corners.size)])
+    proof swing_meets_rays(bearing, next)
+    bearing = next
+    if bearing.is_before(low) { low = bearing }
+    if high.is_before(bearing) { high = bearing }
+  }
+
+  bearings.spans_a_turn(low, high)
 }
 
 fn touches(a: Offset, b: Offset) -> Bool {
@@ -85,28 +98,7 @@ fn touches(a: Offset, b: Offset) -> Bool {
   is_line_near
 }
 
-fn avoids(a: Offset, b: Offset, ray: Offset) -> Bool {
-  claim if result { misses_ray(a, b, ray) }
-
-  a_side = cross(ray, a)
-  b_side = cross(ray, b)
-  if (a_side > 0 and b_side > 0) or (a_side < 0 and b_side < 0) { return true }
-  if a_side == b_side { return dot(ray, a) < 0 and dot(ray, b) < 0 }
-
-  // The segment meets the ray's line at one point, which has to be behind the apex.
-  is_behind = if a_side < b_side { cross(a, b) < 0 } else { cross(a, b) > 0 }
-  prove every w: Weights {
-    if is_on_ray(a, b, w, ray) { not is_behind }
-  } by {
-    if is_on_ray(a, b, w, ray) { meets_ray(a, b, w, ray) }
-  }
-
-  is_behind
-}
-
-fn cross(a: Offset, b: Offset) -> i128 { i128(a.x) * i128(b.y) - i128(a.y) * i128(b.x) }
-
-fn dot(a: Offset, b: Offset) -> i128 { i128(a.x) * i128(b.x) + i128(a.y) * i128(b.y) }
+pub fn cross(a: Offset, b: Offset) -> i128 { i128(a.x) * i128(b.y) - i128(a.y) * i128(b.x) }
 
 // What the claims mean.
 
@@ -118,9 +110,16 @@ pub spec fn clear_of_apex(corners: [Offset]) -> Bool {
   every i in 0..corners.size { misses_apex(corners[i], corners[following(i, corners.size)]) }
 }
 
-pub spec fn clear_of_ray(corners: [Offset], ray: Offset) -> Bool {
+pub spec fn has_way_out(corners: [Offset]) -> Bool {
+  any ray: Direction { ray.is_proper() and clear_so_far(corners, corners.size, ray) }
+}
+
+// The ray meets none of the first `count` segments.
+spec fn clear_so_far(corners: [Offset], count: Int, ray: Direction) -> Bool {
   every i in 0..corners.size {
-    misses_ray(corners[i], corners[following(i, corners.size)], ray)
+    if i < count {
+      misses_ray(corners[i], corners[following(i, corners.size)], ray)
+    }
   }
 }
 
@@ -128,7 +127,7 @@ spec fn misses_apex(a: Offset, b: Offset) -> Bool {
   every w: Weights { not is_at_apex(a, b, w) }
 }
 
-spec fn misses_ray(a: Offset, b: Offset, ray: Offset) -> Bool {
+spec fn misses_ray(a: Offset, b: Offset, ray: Direction) -> Bool {
   every w: Weights { not is_on_ray(a, b, w, ray) }
 }
 
@@ -140,7 +139,7 @@ spec fn is_at_apex(a: Offset, b: Offset, w: Weights) -> Bool {
   are_weights(w) and x.abs() <= 2 * (w.p + w.q) and y.abs() <= 2 * (w.p + w.q)
 }
 
-spec fn is_on_ray(a: Offset, b: Offset, w: Weights, ray: Offset) -> Bool {
+spec fn is_on_ray(a: Offset, b: Offset, w: Weights, ray: Direction) -> Bool {
   x = w.p * a.x + w.q * b.x
   y = w.p * a.y + w.q * b.y
   are_weights(w) and ray.x * y == ray.y * x and ray.x * x + ray.y * y >= 0
@@ -178,33 +177,91 @@ proof fn cross_is_bounded(scale: Int, area: Int, x: Int, y: Int, dx: Int, dy: In
   prove (x * dy).abs() <= 2 * scale * dy.abs()
 }
 
-// A segment that meets the ray turns about the apex in the same direction as it crosses the ray.
-proof fn meets_ray(a: Offset, b: Offset, w: Weights, ray: Offset) {
-  require is_on_ray(a, b, w, ray), cross(ray, a) != cross(ray, b)
-  claim if cross(ray, a) < cross(ray, b) { cross(a, b) >= 0 } else { cross(a, b) <= 0 }
+// A segment meets just those rays that a pointer passes as it swings from one end to the other.
+proof fn swing_meets_rays(from: Bearing, to: Bearing) {
+  require misses_apex(from.toward, to.toward), bearings.is_swing(from, to)
+  claim from.is_proper() and to.is_proper()
+  claim every ray: Direction {
+    if ray.is_proper() {
+      misses_ray(from.toward, to.toward, ray) == is_open(from, to, ray)
+    }
+  } by {
+    if ray.is_proper() {
+      meets_rays_between(from.toward, to.toward, ray)
+      bearings.passes_rays_between(from, to, ray)
+    }
+  }
 
-  along = ray.x * (w.p * a.x + w.q * b.x) + ray.y * (w.p * a.y + w.q * b.y)
-  aside = ray.x * (w.p * a.y + w.q * b.y) - ray.y * (w.p * a.x + w.q * b.x)
-  crossing = ray.x * (b.y - a.y) - ray.y * (b.x - a.x)
-  advance = ray.x * (b.x - a.x) + ray.y * (b.y - a.y)
-  squared = ray.x * ray.x + ray.y * ray.y
-  area = a.x * b.y - a.y * b.x
-
-  // This is the same cross product, measured along the ray and across it.
-  prove (w.p + w.q) * squared * area == along * crossing - aside * advance
-  signs_agree(w.p + w.q, squared, area, along, crossing, aside, advance)
+  ends_are_not_opposite(from.toward, to.toward)
 }
 
-proof fn signs_agree(
-  scale: Int,
-  squared: Int,
-  area: Int,
-  along: Int,
-  crossing: Int,
-  aside: Int,
-  advance: Int,
-) {
-  require scale > 0, squared > 0, along >= 0, aside == 0
-  require scale * squared * area == along * crossing - aside * advance
-  claim if crossing > 0 { area >= 0 } else { area <= 0 }
+proof fn ends_are_not_opposite(a: Offset, b: Offset) {
+  require misses_apex(a, b)
+  claim bearings.is_under_half_turn(Direction.of(a), Direction.of(b))
+
+  prove not is_at_apex(a, b, Weights { p: 1, q: 0 })
+  prove not is_at_apex(a, b, Weights { p: 0, q: 1 })
+  prove not is_at_apex(a, b, Weights { p: b.x.abs() + b.y.abs(), q: a.x.abs() + a.y.abs() })
+}
+
+proof fn meets_rays_between(a: Offset, b: Offset, ray: Direction) {
+  require bearings.is_under_half_turn(Direction.of(a), Direction.of(b)), ray.is_proper()
+  claim misses_ray(a, b, ray) == not bearings.is_between(Direction.of(a), Direction.of(b), ray)
+
+  start = Direction.of(a)
+  end = Direction.of(b)
+  if not bearings.is_between(start, end, ray) {
+    prove every w: Weights { not is_on_ray(a, b, w, ray) } by {
+      if is_on_ray(a, b, w, ray) { point_is_between(a, b, w, ray) }
+    }
+  } else if side(start, end) == 0 {
+    prove is_on_ray(a, b, Weights { p: 1, q: 0 }, ray)
+  } else {
+    // These are the weights of the point where the segment crosses the ray.
+    w = Weights { p: side(ray, end).abs(), q: side(start, ray).abs() }
+    prove w.p * a.x + w.q * b.x == side(start, end).abs() * ray.x
+    prove w.p * a.y + w.q * b.y == side(start, end).abs() * ray.y
+    is_on_own_ray(a, b, w, ray, side(start, end).abs())
+  }
+}
+
+proof fn is_on_own_ray(a: Offset, b: Offset, w: Weights, ray: Direction, scale: Int) {
+  require w.p >= 0, w.q >= 0, scale > 0, ray.is_proper()
+  require w.p * a.x + w.q * b.x == scale * ray.x, w.p * a.y + w.q * b.y == scale * ray.y
+  claim is_on_ray(a, b, w, ray)
+
+  prove w.p + w.q > 0
+  prove ray.x * (w.p * a.x + w.q * b.x) == scale * ray.x * ray.x
+  prove ray.y * (w.p * a.y + w.q * b.y) == scale * ray.y * ray.y
+}
+
+proof fn point_is_between(a: Offset, b: Offset, w: Weights, ray: Direction) {
+  require bearings.is_under_half_turn(Direction.of(a), Direction.of(b)), ray.is_proper()
+  require is_on_ray(a, b, w, ray)
+  claim bearings.is_between(Direction.of(a), Direction.of(b), ray)
+
+  start = Direction.of(a)
+  end = Direction.of(b)
+  x = w.p * a.x + w.q * b.x
+  y = w.p * a.y + w.q * b.y
+  along = ray.x * x + ray.y * y
+  squared = ray.x * ray.x + ray.y * ray.y
+  signs_agree(squared, x, along, ray.x)
+  signs_agree(squared, y, along, ray.y)
+  if side(start, end) == 0 {
+    prove a.x.sign() == b.x.sign() and a.y.sign() == b.y.sign()
+    prove x.sign() == a.x.sign()
+    prove y.sign() == a.y.sign()
+  }
+
+  prove squared * w.q * side(start, end) == along * side(start, ray)
+  prove squared * w.p * side(start, end) == along * side(ray, end)
+  signs_agree(squared, w.q * side(start, end), along, side(start, ray))
+  signs_agree(squared, w.p * side(start, end), along, side(ray, end))
+  prove along > 0
+}
+
+proof fn signs_agree(left_scale: Int, left: Int, right_scale: Int, right: Int) {
+  require left_scale > 0, right_scale >= 0, left_scale * left == right_scale * right
+  claim left.sign() == if right_scale > 0 { right.sign() } else { 0 }
 }

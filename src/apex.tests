@@ -8,7 +8,7 @@ test "an outline touches the apex at a corner, or between corners that are far f
 
 test "two millionths from the apex is touching, and three is clear" {
   expect judge(outline([(-900, 2), (900, 2), (0, 900)])) == :touches(0)
-  expect judge(outline([(-900, 3), (900, 3), (0, 900)])) is :clear(_)
+  expect judge(outline([(-900, 3), (900, 3), (0, 900)])) is :clear
 }
 
 test "an outline encloses the apex whichever way it goes, and however many times" {
@@ -28,11 +28,25 @@ test "a C around the apex is clear, however narrow its opening" {
   far = 1_000_000_000_000
   outer = outline([(far, 1), (0, far), (-far, 0), (0, -far), (far, -1)])
   inner = outline([(far / 2, -1), (0, -far / 2), (-far / 2, 0), (0, far / 2), (far / 2, 1)])
-  expect judge(outer + inner) is :clear(_)
+  expect judge(outer + inner) is :clear
+}
+
+// Each of these openings is far narrower than a float can tell from none.
+test "a C is clear until its ends are in line with the apex" {
+  far = 300_000_000_000
+  back = outline([(-far, far), (-far, -far), (far, -far)])
+  for (end, verdict) in [
+    (Offset { x: far - 1, y: far - 2 }, Verdict.clear),
+    (Offset { x: 2 * far, y: 2 * far - 2 }, Verdict.encloses),
+    (Offset { x: far + 1, y: far }, Verdict.encloses),
+  ] {
+    corners = outline([(far, far - 1)]) + back + [end] + back.reversed()
+    expect judge(corners) == verdict
+  }
 }
 
 test "a stroke that points at the apex is clear" {
-  expect judge(outline([(10, 0), (max_offset, 0)])) is :clear(_)
+  expect judge(outline([(10, 0), (max_offset, 0)])) is :clear
 }
 
 test "a triangle is rejected exactly when the apex is in it or on it" (points: [(i8, i8); 3]) {

@@ -18,7 +18,7 @@ pub data Rejection { name: Text, objection: Objection }
 pub fn rejections(wall: Wall, outlines: [Outline]) -> List<Rejection> {
   // Each outline that isn't clear of the apex is named.
   claim every outline in outlines {
-    apex.judge(offsets(wall, outline)) is :clear(_)
+    apex.judge(offsets(wall, outline)) is :clear
       or result.any(rejection => rejection.name == outline.name)
   }
 
@@ -34,13 +34,13 @@ pub fn rejections(wall: Wall, outlines: [Outline]) -> List<Rejection> {
 
 // The apex comes first, so that it's reported even where the wall stops short of it.
 fn objection_to(wall: Wall, outline: Outline) -> Objection? {
-  claim if result is none { apex.judge(offsets(wall, outline)) is :clear(_) }
+  claim if result is none { apex.judge(offsets(wall, outline)) is :clear }
 
   corners = outline.corners
   match apex.judge(offsets(wall, outline)) {
     :touches(i) => :touches_apex(corners[i], corners[following(i, corners.size)])
     :encloses => :encloses_apex
-    :clear(_) => overhang(wall, outline)
+    :clear => overhang(wall, outline)
   }
 }
 
