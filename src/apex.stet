@@ -123,7 +123,7 @@ spec fn clear_so_far(corners: [Offset], count: Int, ray: Direction) -> Bool {
   }
 }
 
-spec fn misses_apex(a: Offset, b: Offset) -> Bool {
+pub spec fn misses_apex(a: Offset, b: Offset) -> Bool {
   every w: Weights { not is_at_apex(a, b, w) }
 }
 

@@ -19,7 +19,10 @@ pub Corner is Shown {
 
 // An outline is closed: a last segment goes from its last corner back to its first. No two
 // corners in a row are the same.
-pub data Outline { name: Text, corners: List<Corner> } where corners.size >= 2
+pub data Outline { name: Text, corners: List<Corner> }
+  where corners.size >= 2
+    and corners[0] != corners[corners.size - 1]
+    and every i in 1..corners.size { corners[i - 1] != corners[i] }
 
 pub table Problem | message: Str {
   not_utf8        | "this line isn't UTF-8"

@@ -23,7 +23,7 @@ pub data Point {
 }
 
 pub fn Layout.new(wall: Wall, outlines: [Outline]) -> Layout {
-  claim fails == not screening.rejections(wall, outlines).is_empty()
+  claim succeeds == every outline in outlines { screening.is_acceptable(wall, outline) }
 
   rejections = screening.rejections(wall, outlines)
   if not rejections.is_empty() { fail Rejected { rejections } }

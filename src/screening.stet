@@ -16,14 +16,25 @@ pub type Objection =
 pub data Rejection { name: Text, objection: Objection }
 
 pub fn rejections(wall: Wall, outlines: [Outline]) -> List<Rejection> {
-  // Each outline that isn't clear of the apex is named.
+  // Each outline that's at fault is named, and no other, and the reason that's given is true.
   claim every outline in outlines {
-    apex.judge(offsets(wall, outline)) is :clear
-      or result.any(rejection => rejection.name == outline.name)
+    is_acceptable(wall, outline) or result.any(rejection => rejection.name == outline.name)
   }
 
+  claim every rejection in result {
+    any outline in outlines {
+      outline.name == rejection.name and is_at_fault(wall, outline, rejection.objection)
+    }
+  }
+
+  claim result.is_empty() == every outline in outlines { is_acceptable(wall, outline) }
+
   var found = List<Rejection>()
-  for outline in outlines {
+  for i, outline in outlines {
+    invariant every j in 0..i {
+      is_acceptable(wall, outlines[j]) or found.any(rejection => rejection.name == outlines[j].name)
+    }
+
     if objection_to(wall, outline) is some(objection) {
       found.push(Rejection { name: outline.name, objection })
     }
@@ -34,7 +45,8 @@ pub fn rejections(wall: Wall, outlines: [Outline]) -> List<Rejection> {
 
 // The apex comes first, so that it's reported even where the wall stops short of it.
 fn objection_to(wall: Wall, outline: Outline) -> Objection? {
-  claim if result is none { apex.judge(offsets(wall, outline)) is :clear }
+  claim (result is none) == is_acceptable(wall, outline)
+  claim if result is some(objection) { is_at_fault(wall, outline, objection) }
 
   corners = outline.corners
   match apex.judge(offsets(wall, outline)) {
@@ -45,6 +57,13 @@ fn objection_to(wall: Wall, outline: Outline) -> Objection? {
 }
 
 fn offsets(wall: Wall, outline: Outline) -> List<Offset> {
+  // The outline is moved as a whole, with nothing left out or rounded.
+  claim result.size == outline.corners.size
+  claim every i, corner in outline.corners {
+    result[i].x - result[0].x == corner.x - outline.corners[0].x
+      and result[i].y - result[0].y == corner.y - outline.corners[0].y
+  }
+
   tip = wall.apex_in_drawing()
   x = in_millionths(tip.x)
   y = in_millionths(tip.y)
@@ -59,18 +78,37 @@ fn in_millionths(coordinate: F64) -> Component {
 
 // A segment is furthest from the apex at a corner, but may be nearest to it anywhere.
 fn overhang(wall: Wall, outline: Outline) -> Objection? {
-  var past_top = 0.0, past_base = 0.0
-  for i in 0..outline.corners.size {
-    segment = segment_of(wall, outline, i)
-    for point in [segment.point(0.0), segment.nearest_to_apex()] {
-      past_top = max(past_top, wall.past_top(point))
-      past_base = max(past_base, wall.past_base(point))
-    }
+  claim match result {
+    none => is_below_top(wall, outline) and is_above_base(wall, outline)
+    some(:past_top(_)) => not is_below_top(wall, outline)
+    some(:past_base(_)) => is_below_top(wall, outline) and not is_above_base(wall, outline)
+    else => false
   }
 
-  if past_top > edge_allowance { return :past_top(past_top) }
-  if past_base > edge_allowance { return :past_base(past_base) }
+  var past_top = 0.0, past_base = 0.0
+  for i in 0..outline.corners.size {
+    invariant (past_top <= 1e-6)
+      == every j in 0..i { stays_below_top(wall, segment_of(wall, outline, j)) }
+    invariant (past_base <= 1e-6)
+      == every j in 0..i { stays_above_base(wall, segment_of(wall, outline, j)) }
+
+    segment = segment_of(wall, outline, i)
+    start = segment.point(0.0)
+    nearest = segment.nearest_to_apex()
+    past_top = furthest(past_top, wall.past_top(start), wall.past_top(nearest))
+    past_base = furthest(past_base, wall.past_base(start), wall.past_base(nearest))
+  }
+
+  // Put this way round, a NaN can't pass.
+  if not (past_top <= edge_allowance) { return :past_top(past_top) }
+  if not (past_base <= edge_allowance) { return :past_base(past_base) }
   none
+}
+
+fn furthest(a: F64, b: F64, c: F64) -> F64 {
+  claim (result <= 1e-6) == (a <= 1e-6 and b <= 1e-6 and c <= 1e-6)
+
+  max(max(a, b), c)
 }
 
 // Returns the segment that begins at corner i, in the fan.
@@ -92,4 +130,47 @@ pub fn Rejection.message(self) -> Text {
   }
 
   "outline \"{@name}\" {reason}"
+}
+
+// What the claims mean.
+
+pub spec fn is_acceptable(wall: Wall, outline: Outline) -> Bool {
+  is_free_of_apex(wall, outline) and is_below_top(wall, outline) and is_above_base(wall, outline)
+}
+
+spec fn is_at_fault(wall: Wall, outline: Outline, objection: Objection) -> Bool {
+  corners = offsets(wall, outline)
+  match objection {
+    :touches_apex(from, to) => any i in 0..corners.size {
+      next = following(i, corners.size)
+      outline.corners[i] == from
+        and outline.corners[next] == to
+        and not apex.misses_apex(corners[i], corners[next])
+    }
+    :encloses_apex => apex.clear_of_apex(corners) and not apex.has_way_out(corners)
+    :past_top(_) => is_free_of_apex(wall, outline) and not is_below_top(wall, outline)
+    :past_base(_) => is_free_of_apex(wall, outline)
+      and is_below_top(wall, outline)
+      and not is_above_base(wall, outline)
+  }
+}
+
+spec fn is_free_of_apex(wall: Wall, outline: Outline) -> Bool {
+  apex.clear_of_apex(offsets(wall, outline)) and apex.has_way_out(offsets(wall, outline))
+}
+
+spec fn is_below_top(wall: Wall, outline: Outline) -> Bool {
+  every i in 0..outline.corners.size { stays_below_top(wall, segment_of(wall, outline, i)) }
+}
+
+spec fn is_above_base(wall: Wall, outline: Outline) -> Bool {
+  every i in 0..outline.corners.size { stays_above_base(wall, segment_of(wall, outline, i)) }
+}
+
+spec fn stays_below_top(wall: Wall, segment: Segment) -> Bool {
+  wall.past_top(segment.point(0.0)) <= 1e-6 and wall.past_top(segment.nearest_to_apex()) <= 1e-6
+}
+
+spec fn stays_above_base(wall: Wall, segment: Segment) -> Bool {
+  wall.past_base(segment.point(0.0)) <= 1e-6 and wall.past_base(segment.nearest_to_apex()) <= 1e-6
 }
