@@ -83,7 +83,12 @@ test "the points of any outline add up to its flat length" (site: Site, points: 
     flat_length += (corners[(i + 1) % 4] - corner).length()
   }
 
-  layout = Layout(site.wall(), drawing.parse(file)) catch Rejected(_) { return }
+  layout = Layout(site.wall(), drawing.parse(file)) catch Rejected(_) {
+    expect site.survey(corners).may_be_rejected()
+    return
+  }
+
+  expect site.survey(corners).may_be_accepted()
   traced = layout.points("A", 1e-3)
 
   // Each chord is a little shorter than its arc.

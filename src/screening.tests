@@ -1,5 +1,5 @@
 import vectors { Vec2, vec2 }
-import ./sites { Site }
+import ./sites { Site, outline_text }
 import ./wall { Cone, Placement }
 
 // On both, the origin is 250 along the slope from the top and from the base.
@@ -56,4 +56,35 @@ test "rounding never hides a crossing of the apex" (site: Site, heading: u16, le
   end = placed.apex_in_drawing() + along * 0.37
   outlines = drawing.parse("outline A\n{start.x} {start.y}\n{end.x} {end.y}")
   expect objection_to(placed, outlines[0]) is some(:touches_apex(_, _))
+}
+
+// Where an outline is drawn, and how large.
+type Spot = at_origin | across_wall | around_apex
+
+test "an outline is accepted or rejected as a plain model says" (
+  site: Site,
+  spot: Spot,
+  points: [(i8, i8); 5],
+) {
+  // This one's apex is further off than a drawing can reach.
+  center = if spot is :around_apex and site.shape is not :nearly_cylinder {
+    site.apex().map(coordinate => coordinate.round())
+  } else {
+    vec2(0.0, 0.0)
+  }
+
+  scale = if spot is :across_wall { 8.0 } else { 0.125 }
+  corners = List.filled_by(5, i => {
+    center + vec2(F64(points[i].0) + 0.2 * F64(i), F64(points[i].1)) * scale
+  })
+
+  survey = site.survey(corners)
+  match objection_to(site.wall(), drawing.parse(outline_text("A", corners))[0]) {
+    none => expect survey.may_be_accepted()
+    some(:touches_apex(_, _)) => expect survey.to_apex < 4e-6
+    some(:encloses_apex) => expect survey.turns_around_apex > 1.0 - 1e-14
+    some(:past_top(distance)) => expect distance > 1e-6 and distance.is_near(survey.past_top, 1e-7)
+    some(:past_base(distance)) =>
+      expect distance > 1e-6 and distance.is_near(survey.past_base, 1e-7)
+  }
 }

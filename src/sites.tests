@@ -1,5 +1,7 @@
-// Generated walls and placements, for the tests of several modules.
-import vectors { Vec3 }
+// Generated walls and placements, for the tests of several modules, and a plain model of them.
+// The model works from the cone's dimensions, and calls none of the code that it checks.
+import math { tau }
+import vectors { Vec2, Vec3, vec2 }
 import ./wall { Cone, Placement, Wall }
 
 pub table Shape   | base_radius: F64 | top_radius: F64 | height: F64 {
@@ -40,6 +42,59 @@ pub fn Site.wall(self) -> Wall { Wall(@cone(), @placement()) }
 
 pub fn Site.radius_at(self, z: F64) -> F64 {
   @shape.base_radius + (@shape.top_radius - @shape.base_radius) * z / @shape.height
+}
+
+pub fn Site.slant(self) -> F64 { @shape.height.hypot(@shape.base_radius - @shape.top_radius) }
+
+// Returns how far along the wall the apex is from the circle at this height.
+pub fn Site.reach_at(self, z: F64) -> F64 {
+  @radius_at(z) * @slant() / (@shape.base_radius - @shape.top_radius).abs()
+}
+
+pub fn Site.narrows(self) -> Bool { @shape.top_radius < @shape.base_radius }
+
+// Returns where the apex is in the drawing.
+pub fn Site.apex(self) -> Vec2<F64> {
+  heading = F64((if @narrows() { 90 } else { -90 }) - @rotation).to_radians()
+  vec2(heading.cos(), heading.sin()) * @reach_at(@placement().height)
+}
+
+// How an outline lies on a site. The last two are negative if it stops short of that edge.
+pub data Survey { to_apex: F64, turns_around_apex: F64, past_top: F64, past_base: F64 }
+
+pub fn Site.survey(self, corners: [Vec2<F64>]) -> Survey {
+  var nearest = F64.infinity(), furthest = 0.0, angle = 0.0, low = 0.0, high = 0.0
+  for i, corner in corners {
+    start = corner - @apex()
+    end = corners[(i + 1) % corners.size] - @apex()
+    nearest = min(nearest, distance_to_chord(Vec3.zero(), Vec3.of(start, 0.0), Vec3.of(end, 0.0)))
+    furthest = max(furthest, start.length())
+    angle += start.cross(end).atan2(start.dot(end))
+    low = min(low, angle)
+    high = max(high, angle)
+  }
+
+  top = @reach_at(@shape.height)
+  base = @reach_at(0.0)
+  Survey {
+    to_apex: nearest,
+    turns_around_apex: (high - low) / tau,
+    past_top: if @narrows() { top - nearest } else { furthest - top },
+    past_base: if @narrows() { furthest - base } else { base - nearest },
+  }
+}
+
+// Only within a few millionths of a limit do both of these hold, and either answer will do.
+pub fn Survey.may_be_accepted(self) -> Bool {
+  @to_apex > 1e-6 and @turns_around_apex < 1.0 - 1e-14 and max(@past_top, @past_base) < 1.1e-6
+}
+
+pub fn Survey.may_be_rejected(self) -> Bool {
+  @to_apex < 4e-6 or @turns_around_apex > 1.0 - 1e-14 or max(@past_top, @past_base) > 0.9e-6
+}
+
+pub fn outline_text(name: Str, corners: [Vec2<F64>]) -> Text {
+  "outline {name}\n{corners.map(corner => "{corner.x} {corner.y}\n").join("")}"
 }
 
 pub fn distance_to_chord(point: Vec3<F64>, start: Vec3<F64>, end: Vec3<F64>) -> F64 {
