@@ -5,6 +5,8 @@
 // curvature is at most k stays within k * L^2 / 8 of its chord, and any piece stays within L / 2.
 import vectors { Vec2 }
 
+part proofs/split
+
 pub type Tolerance = F64 where 1e-5 <= it <= 1e6, "has to be from 0.00001 to 1000000"
 
 // This much of the tolerance is kept back for rounding the corners that are read, and the points
@@ -23,6 +25,12 @@ pub type Segment {
   miss: F64,  // the distance from its line to the apex
   tightness: F64,
 }
+  where 0.0 < length <= 3e6
+    and 1 <= ticks <= 1 << 48
+    and length <= 2e-6 * F64(ticks)
+    and foot.abs() <= 2e12
+    and 0.0 <= miss <= 2e12
+    and 0.0 <= tightness <= 2e6
 
 pub fn Segment.new(start: Vec2<F64>, end: Vec2<F64>, apex: Vec2<F64>, tightness: F64) -> Segment {
   length = (end - start).length()
@@ -46,21 +54,28 @@ pub fn Segment.point(self, distance: F64) -> Vec2<F64> { @start + @direction * d
 
 pub fn Segment.nearest_to_apex(self) -> Vec2<F64> { @point(@foot.clamp(0.0, @length)) }
 
-// Returns the most by which the curve between two ticks can stray from its chord.
-fn Segment.error_bound(self, from: Size, to: Size) -> F64 {
+// Whether the curve between two ticks is sure to stay within the tolerance of its chord.
+fn Segment.fits(self, from: Size, to: Size, tolerance: Tolerance) -> Bool {
+  proved require from < to <= @ticks
+  claim if result { @is_within(from, to, tolerance) }
+
+  // One tick is far shorter than any tolerance.
+  claim if to == from + 1 { result }
+
   start = @distance(from)
   end = @distance(to)
   length = end - start
+  allowed = tolerance - rounding_allowance
+  proof if to == from + 1 { tick_is_short(@length, F64(from), F64(to), F64(@ticks)) }
+  if length / 2.0 <= allowed { return true }
 
   // The curvature is greatest where the piece is nearest to the apex.
   from_foot = max(max(start - @foot, @foot - end), 0.0)
   nearest = (@miss * @miss + from_foot * from_foot).sqrt()
-  curvature = @tightness * @miss * @miss / (nearest * nearest * nearest)
-  min(curvature * length * length / 8.0, length / 2.0)
-}
-
-fn Segment.fits(self, from: Size, to: Size, tolerance: Tolerance) -> Bool {
-  @error_bound(from, to) <= tolerance - rounding_allowance
+  cube = nearest * nearest * nearest
+  is_gentle = @tightness * @miss * @miss * length * length <= 8.0 * allowed * cube
+  proof if is_gentle { nearest_point_decides(self, from, to, tolerance) }
+  is_gentle
 }
 
 // Returns the tick at which the piece that begins at `from` ends. The piece is the longest equal
@@ -70,9 +85,11 @@ pub fn Segment.next_stop(self, from: Size, tolerance: Tolerance) -> Size {
   claim terminates
   claim from < result <= @ticks
 
-  // One tick is far shorter than any tolerance.
-  claim result == from + 1 or @error_bound(from, result) <= tolerance - 2e-6
-  claim if @error_bound(from, @ticks) <= tolerance - 2e-6 { result == @ticks }
+  // Every piece is within the tolerance.
+  claim @is_within(from, result, tolerance)
+
+  // A segment isn't split without need.
+  claim if @fits(from, @ticks, tolerance) { result == @ticks }
 
   left = @ticks - from
   var too_few = 0, enough = 1
@@ -87,4 +104,29 @@ pub fn Segment.next_stop(self, from: Size, tolerance: Tolerance) -> Size {
   }
 
   from + left / enough
+}
+
+// What the claims mean.
+
+// The piece between two ticks is so short, or bends so little at every point of it, that it stays
+// within the tolerance of its chord, with 1.6 millionths to spare for rounding. An outline that's
+// accepted has no point within a millionth of the apex.
+pub spec fn Segment.is_within(self, from: Size, to: Size, tolerance: F64) -> Bool {
+  start = @distance(from)
+  end = @distance(to)
+  length = end - start
+  length / 2.0 <= tolerance - 1.6e-6 or every along: F64 {
+    if start <= along <= end and @to_apex(along) >= 1e-6 {
+      @curvature(along) * length * length / 8.0 <= tolerance - 1.6e-6
+    }
+  }
+}
+
+spec fn Segment.to_apex(self, along: F64) -> F64 {
+  (@miss * @miss + (along - @foot) * (along - @foot)).sqrt()
+}
+
+spec fn Segment.curvature(self, along: F64) -> F64 {
+  s = @to_apex(along)
+  @tightness * @miss * @miss / (s * s * s)
 }

@@ -64,6 +64,21 @@ test "a segment that winds many times around a spire's tip stays within the tole
   expect errors.all(error => error <= tolerance)
 }
 
+test "the longest and shortest segments are split on the most extreme walls" {
+  (base_radius, top_radius, height) = each(
+    (1e6, 0.0, 1e-6),
+    (1e6, 999_999.0, 1e6),
+    (0.0, 1e6, 1e6),
+    (0.0, 1.0, 1e6),
+    (1e-12, 0.0, 1e-6),
+  )
+  placed = Wall(Cone { base_radius, top_radius, height }, Placement { height: each(0.0, height) })
+  start = vec2(-1e6, 999_999.0)
+  end = each(vec2(1e6, -1e6), start + vec2(0.0, 1e-6))
+  errors = chord_errors(placed, start, end, 1e4)
+  expect errors.all(error => error <= 1e4)
+}
+
 table Fineness | tolerance: F64 {
   coarse       | 50.0
   medium       | 0.5

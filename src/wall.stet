@@ -37,7 +37,12 @@ pub type Wall {
   cosine: F64,
   apex_distance: F64,   // along the wall, from the drawing's origin
   rotation: Vec2<F64>,  // the cosine and sine of the placement's rotation
-} where apex_side.abs() == 1.0 and (rotation.length_squared() - 1.0).abs() <= 1e-12
+}
+  where apex_side.abs() == 1.0
+    and 9e-7 <= sine <= 1.001
+    and 0.0 <= cosine <= 1.001
+    and 0.0 <= apex_distance <= 1.2e12
+    and (rotation.length_squared() - 1.0).abs() <= 1e-12
 
 pub fn Wall.new(cone: Cone, placement: Placement) -> Wall {
   narrowing = cone.base_radius - cone.top_radius
