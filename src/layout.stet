@@ -5,7 +5,7 @@ import ./angles { Span, nearest_turn }
 import ./apex { following }
 import ./drawing { Outline }
 import ./screening { Rejection, segment_of }
-import ./split { Tolerance }
+import ./split { Segment, Tolerance }
 import ./wall { Wall }
 
 // Only `Layout.new` can make one, so no rejected outline is ever traced.
@@ -24,6 +24,13 @@ pub data Point {
 
 pub fn Layout.new(wall: Wall, outlines: [Outline]) -> Layout {
   claim succeeds == every outline in outlines { screening.is_acceptable(wall, outline) }
+
+  // No outline is left out or changed.
+  claim if succeeds {
+    identical(result.wall, wall)
+      and result.outlines.size == outlines.size
+      and every i, outline in outlines { result.outlines[i].outline == outline }
+  }
 
   rejections = screening.rejections(wall, outlines)
   if not rejections.is_empty() { fail Rejected { rejections } }
@@ -54,37 +61,114 @@ pub fn Layout.goes_past_a_full_turn(self) -> Bool {
 // Passes each outline's points to `visit` in order, with the first again at the end. They aren't
 // collected, since a fine tolerance can call for more than would fit in memory.
 pub fn Layout.trace<E>(self, tolerance: Tolerance, visit: fn(Str, Point) fails E) {
+  // Each outline is traced once, in order.
+  claim before Placed.trace(placed, wall, allowed, _) {
+    Placed.trace.calls.size < @outlines.size
+      and identical(placed, @outlines[Placed.trace.calls.size])
+      and identical(wall, @wall)
+      and allowed == tolerance
+  }
+
+  claim if succeeds { Placed.trace.calls.size == @outlines.size }
+
   for placed in @outlines {
     placed.trace(@wall, tolerance, point => visit(placed.outline.name, point))
   }
 }
 
-fn Placed.trace<E>(self, wall: Wall, tolerance: Tolerance, visit: fn(Point) fails E) {
-  corners = @outline.corners
-  var traveled = 0.0
-  for i, corner in corners {
-    next = following(i, corners.size)
-    segment = segment_of(wall, @outline, i)
-    near_angle = (@angles[i] + @angles[next]) / 2.0
-    var at: Size = 0
-    while at < segment.ticks {
-      distance = segment.distance(at)
-      visit(Point {
-        flat: corner.point().mix(corners[next].point(), distance / segment.length),
-        distance: traveled + distance,
-        position: wall.roll(segment.point(distance), near_angle),
-      })
+// A place where an outline gets a point: a tick of the segment that begins at this corner.
+data Stop { corner: Size, segment: Segment, tick: Size }
 
-      at = segment.next_stop(at, tolerance)
+fn Placed.trace<E>(self, wall: Wall, tolerance: Tolerance, visit: fn(Point) fails E) {
+  // The points begin at the first corner. Each one after that ends a piece that's within the
+  // tolerance and begins at the point before, so no corner is cut, until the outline has closed.
+  claim before Placed.point_at(_, _, stop, _) {
+    is_on(wall, @outline, stop)
+      and if Placed.point_at called {
+        last Placed.point_at(_, _, previous, _) returned _
+          and is_piece(@outline, previous, stop, tolerance)
+      } else {
+        stop.corner == 0 and stop.tick == 0
+      }
+  }
+
+  claim if succeeds {
+    Placed.point_at.calls.size > @outline.corners.size
+      and last Placed.point_at(_, _, stop, _) returned _
+      and stop.corner == 0
+      and stop.tick == 0
+  }
+
+  var traveled = 0.0
+  for corner in 0..@outline.corners.size {
+    invariant Placed.point_at.calls.size >= corner and has_reached(corner, tolerance)
+
+    segment = segment_of(wall, @outline, corner)
+    var tick: Size = 0
+    while tick < segment.ticks {
+      invariant Placed.point_at.calls.size >= corner + min(tick, 1) and tick <= segment.ticks
+      invariant if tick == 0 {
+        has_reached(corner, tolerance)
+      } else {
+        last Placed.point_at(_, _, previous, _) returned _
+          and previous.corner == corner
+          and identical(previous.segment, segment)
+          and previous.tick < tick
+          and segment.is_within(previous.tick, tick, tolerance)
+      }
+
+      visit(@point_at(wall, Stop { corner, segment, tick }, traveled))
+      tick = segment.next_stop(tick, tolerance)
     }
 
     traveled += segment.length
   }
 
-  first = corners[0].point()
-  visit(Point {
-    flat: first,
-    distance: traveled,
-    position: wall.roll(wall.to_fan(first), @angles[0]),
-  })
+  first = Stop { corner: 0, segment: segment_of(wall, @outline, 0), tick: 0 }
+  visit(@point_at(wall, first, traveled))
+}
+
+// `traveled` is the length of the outline up to the stop's corner.
+fn Placed.point_at(self, wall: Wall, stop: Stop, traveled: F64) -> Point {
+  require stop.corner < @outline.corners.size
+
+  corners = @outline.corners
+  next = following(stop.corner, corners.size)
+  near_angle = (@angles[stop.corner] + @angles[next]) / 2.0
+  distance = stop.segment.distance(stop.tick)
+  Point {
+    flat: corners[stop.corner].point().mix(corners[next].point(), distance / stop.segment.length),
+    distance: traveled + distance,
+    position: wall.roll(stop.segment.point(distance), near_angle),
+  }
+}
+
+// What the claims mean.
+
+spec fn is_on(wall: Wall, outline: Outline, stop: Stop) -> Bool {
+  stop.corner < outline.corners.size
+    and identical(stop.segment, segment_of(wall, outline, stop.corner))
+    and stop.tick < stop.segment.ticks
+}
+
+// The two stops are the ends of a piece of one segment, which is within the tolerance.
+spec fn is_piece(outline: Outline, from: Stop, to: Stop, tolerance: F64) -> Bool {
+  if to.corner == from.corner {
+    from.tick < to.tick and from.segment.is_within(from.tick, to.tick, tolerance)
+  } else {
+    to.corner == (from.corner + 1) % outline.corners.size
+      and to.tick == 0
+      and from.segment.is_within(from.tick, from.segment.ticks, tolerance)
+  }
+}
+
+// The last piece so far, if there's one, ends at this corner.
+spec fn has_reached(corner: Int, tolerance: F64) -> Bool {
+  if corner == 0 {
+    Placed.point_at never called
+  } else {
+    last Placed.point_at(_, _, previous, _) returned _
+      and previous.corner + 1 == corner
+      and previous.segment.is_within(previous.tick, previous.segment.ticks, tolerance)
+  }
 }

@@ -101,6 +101,15 @@ fn would_overwrite_drawing(out: Path?) -> Bool {
 }
 
 fn run(options: Options) {
+  // What's traced is the drawing that was accepted, split for the user's tolerance.
+  claim before Layout.trace(placed, tolerance, _) {
+    tolerance == options.tolerance
+      and last Layout.new returned accepted
+      and identical(accepted, placed)
+  }
+
+  claim if succeeds { points_file.write returned _ and Layout.trace returned _ }
+
   placed_wall = place_wall(options)
   outlines = read_outlines(options.file?.path())
   if options.file is some(file) and options.out is some(out) {
