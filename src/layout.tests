@@ -1,5 +1,5 @@
 import vectors { vec2 }
-import ./sites { Site }
+import ./sites { Site, outline_text }
 import ./wall { Cone, Placement }
 
 // Its fan is 288 degrees wide. The origin is on the rim, and the apex is at (0, 500).
@@ -96,4 +96,104 @@ test "the points of any outline add up to its flat length" (site: Site, points: 
   expect -1e-6 <= shortfall <= 2e-3 * F64(traced.size)
   expect traced[traced.size - 1].distance.is_near(flat_length, 1e-6)
   expect traced.all(point => -1e-6 <= point.position.z <= site.shape.height + 1e-6)
+}
+
+// Signs that go around the apex. Their angles are in quarters of a degree.
+const turn = 1440
+
+type Degree = Int where 0 <= it < 360
+type Row = Int where 1 <= it <= 8
+
+// A band about the apex. The odd quarters keep its ends apart from the origin and from other ends.
+data Letter {
+  from: Degree,
+  width: Degree,
+  is_wide: Bool,
+  row: Row,
+  first_corner: u8,
+  is_reversed: Bool,
+}
+
+type Sign = List<Letter> where 1 <= it.size <= 8
+
+fn Letter.start(self) -> Int { 4 * @from + 1 }
+
+fn Letter.sweep(self) -> Int {
+  4 * (if @is_wide { @width } else { @width / 8 }) + 1
+}
+
+fn radians(quarters: F64) -> F64 { (quarters / 4.0).to_radians() }
+
+fn Letter.corners(self, site: Site) -> List<Vec2<F64>> {
+  steps = @sweep().ceil_div(40)
+  edge = List.filled_by(
+    steps + 1,
+    step => site.heading(radians(F64(@start()) + F64(@sweep() * step) / F64(steps))),
+  )
+  lower = site.reach_at(site.shape.height * F64(@row) / 10.0)
+  upper = site.reach_at(site.shape.height * F64(@row + 1) / 10.0)
+  corners = edge.map(way => site.apex() + way * lower)
+    + edge.reversed().map(way => site.apex() + way * upper)
+  first = Int(@first_corner) % corners.size
+  from_first = corners[first..] + corners[..first]
+  if @is_reversed { from_first.reversed() } else { from_first }
+}
+
+// Returns where each of the widest empty wedges begins. The origin divides the wedge that it's in.
+fn widest_wedges(sign: [Letter]) -> List<Int> {
+  is_empty = List.filled_by(
+    turn,
+    at => sign.all(letter => (at - letter.start()).floor_mod(turn) >= letter.sweep()),
+  )
+  var widths = List.filled(turn + 1, 0)
+  for at in reverse 0..turn {
+    if is_empty[at] { widths[at] = widths[at + 1] + 1 }
+  }
+
+  widest = widths.max() else 0
+  List.filled_by(turn, at => at).filter(at => widest > 0 and widths[at] == widest)
+}
+
+// Returns each fair way to roll the sign, as the angle at which each letter starts.
+fn ways_to_roll(sign: [Letter]) -> List<List<Int>> {
+  wedges = widest_wedges(sign)
+  if wedges.is_empty() {
+    return [
+      sign.map(
+        letter => letter.start() - if 2 * letter.start() + letter.sweep() > turn { turn } else { 0 }
+      ),
+    ]
+  }
+
+  wedges.map(
+    slit => sign.map(letter => letter.start() - if letter.start() > slit { turn } else { 0 })
+  )
+}
+
+fn Layout.is_rolled_as(self, site: Site, sign: [Letter], starts: [Int]) -> Bool {
+  var low = Int.max_value(), high = Int.min_value()
+  for i, letter in sign {
+    middle = radians(F64(starts[i]) + F64(letter.sweep()) / 2.0)
+    points = @points("{i}", 5.0)
+    if points.size < 5 { return false }
+    if not points.all(point => (point.position - site.land(point.flat, middle)).length() < 1e-7) {
+      return false
+    }
+
+    low = min(low, starts[i])
+    high = max(high, starts[i] + letter.sweep())
+  }
+
+  @goes_past_a_full_turn() == (radians(F64(high - low)) > site.fan_angle())
+}
+
+test "letters in front of, beside and behind the apex land together, as a plain model says" (
+  site: Site,
+  sign: Sign,
+) {
+  // This one's apex is further off than a drawing can reach.
+  if site.shape is :nearly_cylinder { return }
+  file = List.filled_by(sign.size, i => outline_text("{i}", sign[i].corners(site))).join("")
+  layout = Layout(site.wall(), drawing.parse(file))
+  expect ways_to_roll(sign).any(starts => layout.is_rolled_as(site, sign, starts))
 }

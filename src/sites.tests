@@ -1,7 +1,7 @@
 // Generated walls and placements, for the tests of several modules, and a plain model of them.
 // The model works from the cone's dimensions, and calls none of the code that it checks.
 import math { tau }
-import vectors { Vec2, Vec3, vec2 }
+import vectors { Vec2, Vec3, vec2, vec3 }
 import ./wall { Cone, Placement, Wall }
 
 pub table Shape   | base_radius: F64 | top_radius: F64 | height: F64 {
@@ -57,6 +57,28 @@ pub fn Site.narrows(self) -> Bool { @shape.top_radius < @shape.base_radius }
 pub fn Site.apex(self) -> Vec2<F64> {
   heading = F64((if @narrows() { 90 } else { -90 }) - @rotation).to_radians()
   vec2(heading.cos(), heading.sin()) * @reach_at(@placement().height)
+}
+
+// Returns the way from the apex that's at this angle to the way to the origin, toward its right.
+pub fn Site.heading(self, angle: F64) -> Vec2<F64> {
+  heading =
+    (if @narrows() { angle - tau / 4.0 } else { tau / 4.0 - angle }) - F64(@rotation).to_radians()
+  vec2(heading.cos(), heading.sin())
+}
+
+// Returns the angle about the apex that goes once around the wall.
+pub fn Site.fan_angle(self) -> F64 {
+  tau * (@shape.base_radius - @shape.top_radius).abs() / @slant()
+}
+
+// Returns where a point of the drawing lands, if its angle is within half a turn of `near`.
+pub fn Site.land(self, flat: Vec2<F64>, near: F64) -> Vec3<F64> {
+  from_apex = flat - @apex()
+  angle = near + from_apex.dot(@heading(near + tau / 4.0)).atan2(from_apex.dot(@heading(near)))
+  around = tau * angle / @fan_angle()
+  azimuth = F64(@azimuth).to_radians() + if @is_inside { -around } else { around }
+  z = (from_apex.length() - @reach_at(0.0)).abs() * @shape.height / @slant()
+  vec3(@radius_at(z) * azimuth.cos(), @radius_at(z) * azimuth.sin(), z)
 }
 
 // How an outline lies on a site. The last two are negative if it stops short of that edge.
