@@ -93,6 +93,11 @@ fn holds_drawing(out: Path?) -> Bool {
 }
 
 fn would_overwrite_drawing(out: Path?) -> Bool {
+  // A disk that fails isn't taken to hold no drawing.
+  claim if succeeds and not result {
+    holds_drawing(out) returned false or holds_drawing(out) failed io.Error { reason: :denied, .. }
+  }
+
   holds_drawing(out) catch e {
     // What this user may not read isn't the drawing that they gave us.
     if e.reason is :denied { return false }

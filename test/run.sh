@@ -45,6 +45,11 @@ for command in 'map -o points.csv < in && cat points.csv' 'map < in' 'map in | c
   cmp out points.csv
 done
 
+# Points that were lost on the way out don't pass for a whole sign.
+if [ -c /dev/full ]; then
+  expect_exit 3 eval '(map in > /dev/full)'
+fi
+
 printf 'outline O\n-50 200\n50 200\n0 300\n' > ring
 expect_exit 1 map ring
 expect_text err 'outline "O" encloses the apex'
