@@ -39,26 +39,30 @@ Each outline has a name of its own and at least two corners, and is closed for y
 ## The points
 They go to standard output, or to the file after `-o`. Each outline's rows are in order, include every corner, and end at its first point again. `distance` is measured along the outline on the wall, and `flat_x` and `flat_y` are the same point in the drawing.
 
-An outline that touches, crosses or encloses the apex, or runs past the wall's top or base, is rejected by name, and then nothing is written.
+An outline that touches, crosses or encloses the apex, or runs past the wall's top or base, is rejected by name, and then nothing is written. The command also refuses to write into a file that holds outlines, however the drawing was given to it.
 
 | Exit code | Meaning |
 |-|-|
 | 0 | The points were written. |
 | 1 | Outlines were rejected. |
-| 2 | An option or the file of outlines is wrong. |
+| 2 | An option or the file of outlines is wrong, or the points would overwrite a drawing. |
 | 3 | The points couldn't be written. |
 
 ## How the error is bounded
 A flat line that passes the apex at a distance d becomes a curve whose curvature is d² / (s³ tan α), where s is the distance from the apex and α is the angle between the wall and its axis. A piece of length L whose curvature is at most k stays within kL²/8 of its chord everywhere, and any piece stays within L/2. Pieces are shortened until one of those is under the tolerance, less 0.000002 that's kept back for rounding.
 
 ## What's proved, and what's tested
-Proved:
-- An outline is said to touch the apex exactly when some point of it, corner or not, is within 0.000002 of the apex in both x and y.
-- Each outline is named as rejected unless there's a straight way out from the apex that meets none of its segments. That way out is checked exactly on every run. That one is found when it exists is only tested, as is working out where the apex is in the drawing.
-- The points aren't written if any outline is rejected.
-- Choosing where a piece ends always finishes and moves forward, and the piece's computed error bound is within the tolerance, unless the piece is only about a millionth long.
+Each item says what's proved, for every input, and then where the proof stops.
 
-Only tested:
-- That the computed bound holds for the true curve, and that the points written are the ends of those pieces. The tests measure chord errors on generated walls and close to the apex, both inside the program and from its printed points.
-- That points are on the wall where they were placed, with true lengths, not mirrored and not torn apart, and that an outline past an edge is rejected.
-- Reading the outlines, writing the CSV, that `-o` saves all or nothing, and that it won't overwrite the named file of outlines.
+- **The apex.** An outline is said to touch the apex exactly when some point of it, corner or not, is within 0.000002 of the apex in both x and y. Otherwise it's said to enclose the apex exactly when every straight way out from the apex meets it. Working out where the apex is in the drawing is only tested.
+- **Acceptance.** A drawing is accepted exactly when no outline touches or encloses the apex, and each segment's start and nearest point to the apex are at most 0.000001 past the top and the base. Each outline that's at fault is named, no other is, and the reason is the first that applies. Finding the nearest point, measuring how far a point is past an edge, and the message's words and distance are only tested.
+- **The tolerance.** Choosing where a piece ends always finishes and moves forward. For every piece, L/2 or else kL²/8 is at least 0.0000016 under the tolerance, where k is the curvature at any point of it, and however the floats round. That leaves out points within 0.000001 of the apex, which are already rejected. That those formulas bound the true curve's chord error is only tested, as is measuring each segment's length and distance from the apex, and the wall's angle.
+- **The points.** Each accepted outline is traced once, in order, with your tolerance. Its points start at its first corner, go from one end of such a piece to the other without cutting a corner, and end at the first corner again. A row is made for each point, in that order, and for nothing else. Where a point lands on the wall, and the row's text and its way to the output, are only tested.
+- **Writing.** No points are written unless the whole drawing was accepted, and their destination was first looked at and not found to be a file of outlines. If looking fails, for any reason but being denied, nothing is written. The command changes files in no other way. Recognizing a file of outlines is only tested, and another program could still put one there after the look.
+
+Checked on every run: that no two corners in a row are the same, and that the wall's and each segment's measurements are in the ranges that the proofs assume. The proofs don't rule out a panic.
+
+Also only tested:
+- That points are on the wall where they were placed, with true lengths, not mirrored and not torn apart. Generated outlines and whole signs, in front of, beside and behind the apex, are compared with plain models, both inside the program and from its printed points. The chord errors are measured in both places too.
+- Reading the options and the outlines, the exit codes, and the warning about going more than once around.
+- That `-o` saves all or nothing. Standard output can't be taken back, so after a failure there, only the exit code tells you that the sign isn't whole.
