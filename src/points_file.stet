@@ -6,11 +6,10 @@ import ./split { Tolerance }
 pub fn write<E>(placed: Layout, tolerance: Tolerance, add: fn([u8]) fails E) {
   // Each point that's traced gets one row, before the next is traced.
   claim before row(_, point) {
-    row.calls.size + 1 == layout.Placed.point_at.calls.size
-      and last layout.Placed.point_at returned traced
-      and identical(traced, point)
+    last layout.Placed.point_at returned traced and identical(traced, point)
   }
 
+  claim before layout.Placed.point_at(_) { row.calls.size == layout.Placed.point_at.calls.size }
   claim if succeeds { row.calls.size == layout.Placed.point_at.calls.size }
 
   add("outline,x,y,z,distance,flat_x,flat_y\n")
