@@ -33,8 +33,6 @@ pub fn judge(corners: [Offset]) -> Verdict {
   claim (result is :encloses) == (clear_of_apex(corners) and not has_way_out(corners))
 
   for i, corner in corners {
-    invariant every j in 0..i { misses_apex(corners[j], corners[following(j, corners.size)]) }
-
     if touches(corner, corners[following(i, corners.size)]) { return :touches(i) }
   }
 
@@ -59,7 +57,6 @@ fn encloses(corners: [Offset]) -> Bool {
   proof ends_are_not_opposite(corners[0], corners[following(0, corners.size)])
   for i in 0..corners.size {
     invariant bearing.toward == corners[if i < corners.size { i } else { 0 }]
-    invariant bearing.is_proper() and low.is_proper() and high.is_proper()
     invariant every ray: Direction {
       if ray.is_proper() { place(low, ray) <= place(bearing, ray) <= place(high, ray) }
     }
@@ -110,6 +107,7 @@ pub spec fn clear_of_apex(corners: [Offset]) -> Bool {
   every i in 0..corners.size { misses_apex(corners[i], corners[following(i, corners.size)]) }
 }
 
+// Some ray from the apex meets no point of the outline.
 pub spec fn has_way_out(corners: [Offset]) -> Bool {
   any ray: Direction { ray.is_proper() and clear_so_far(corners, corners.size, ray) }
 }
@@ -200,7 +198,6 @@ proof fn ends_are_not_opposite(a: Offset, b: Offset) {
   claim bearings.is_under_half_turn(Direction.of(a), Direction.of(b))
 
   prove not is_at_apex(a, b, Weights { p: 1, q: 0 })
-  prove not is_at_apex(a, b, Weights { p: 0, q: 1 })
   prove not is_at_apex(a, b, Weights { p: b.x.abs() + b.y.abs(), q: a.x.abs() + a.y.abs() })
 }
 
@@ -219,8 +216,6 @@ proof fn meets_rays_between(a: Offset, b: Offset, ray: Direction) {
   } else {
     // These are the weights of the point where the segment crosses the ray.
     w = Weights { p: side(ray, end).abs(), q: side(start, ray).abs() }
-    prove w.p * a.x + w.q * b.x == side(start, end).abs() * ray.x
-    prove w.p * a.y + w.q * b.y == side(start, end).abs() * ray.y
     is_on_own_ray(a, b, w, ray, side(start, end).abs())
   }
 }
@@ -230,7 +225,6 @@ proof fn is_on_own_ray(a: Offset, b: Offset, w: Weights, ray: Direction, scale: 
   require w.p * a.x + w.q * b.x == scale * ray.x, w.p * a.y + w.q * b.y == scale * ray.y
   claim is_on_ray(a, b, w, ray)
 
-  prove w.p + w.q > 0
   prove ray.x * (w.p * a.x + w.q * b.x) == scale * ray.x * ray.x
   prove ray.y * (w.p * a.y + w.q * b.y) == scale * ray.y * ray.y
 }
@@ -250,15 +244,11 @@ proof fn point_is_between(a: Offset, b: Offset, w: Weights, ray: Direction) {
   signs_agree(squared, y, along, ray.y)
   if side(start, end) == 0 {
     prove a.x.sign() == b.x.sign() and a.y.sign() == b.y.sign()
-    prove x.sign() == a.x.sign()
     prove y.sign() == a.y.sign()
   }
 
-  prove squared * w.q * side(start, end) == along * side(start, ray)
-  prove squared * w.p * side(start, end) == along * side(ray, end)
   signs_agree(squared, w.q * side(start, end), along, side(start, ray))
   signs_agree(squared, w.p * side(start, end), along, side(ray, end))
-  prove along > 0
 }
 
 proof fn signs_agree(left_scale: Int, left: Int, right_scale: Int, right: Int) {

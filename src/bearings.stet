@@ -33,6 +33,7 @@ pub fn Bearing.swung_to(self, next: Offset) -> Bearing {
   Bearing { turns: @turns, toward: next }
 }
 
+// Whether a pointer that goes from `low` to `high` points in every direction on the way.
 pub fn spans_a_turn(low: Bearing, high: Bearing) -> Bool {
   proved require low.is_proper() and high.is_proper()
   proved require every ray: Direction {
@@ -44,9 +45,10 @@ pub fn spans_a_turn(low: Bearing, high: Bearing) -> Bool {
   spec start = Direction.of(low.toward)
   spec end = Direction.of(high.toward)
   spec gap = just_after(end, start)
-  prove start.is_proper() and place(low, start) <= place(high, start)
   prove gap.is_proper() and place(low, gap) <= place(high, gap)
   is_short = high.is_before(Bearing { turns: low.turns + 1, toward: low.toward })
+
+  // Short of a whole turn, a ray just past the high end is open.
   prove if is_short { is_open(low, high, gap) }
   not is_short
 }
@@ -94,6 +96,7 @@ pub spec fn is_open(from: Bearing, to: Bearing, ray: Direction) -> Bool {
   place(from, ray) == place(to, ray) and place(from, ray) % 2 != 0
 }
 
+// The count of turns changes just if the short way from one to the other crosses the x axis.
 pub spec fn is_swing(from: Bearing, to: Bearing) -> Bool {
   a = Direction.of(from.toward)
   b = Direction.of(to.toward)
@@ -112,6 +115,7 @@ pub spec fn is_between(a: Direction, b: Direction, ray: Direction) -> Bool {
   order(a, ray) == 0
 }
 
+// Returns a direction that comes after `a` and before `b`, going counterclockwise.
 spec fn just_after(a: Direction, b: Direction) -> Direction {
   if side(a, b) > 0 {
     Direction { x: a.x + b.x, y: a.y + b.y }

@@ -106,7 +106,6 @@ fn Placed.trace<E>(self, wall: Wall, tolerance: Tolerance, visit: fn(Point) fail
     segment = segment_of(wall, @outline, corner)
     var tick: Size = 0
     while tick < segment.ticks {
-      invariant Placed.point_at.calls.size >= corner + min(tick, 1) and tick <= segment.ticks
       invariant if tick == 0 {
         has_reached(corner, tolerance)
       } else {

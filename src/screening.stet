@@ -134,6 +134,7 @@ pub fn Rejection.message(self) -> Text {
 
 // What the claims mean.
 
+// The outline keeps clear of the apex, and its extreme points are within the edges.
 pub spec fn is_acceptable(wall: Wall, outline: Outline) -> Bool {
   is_free_of_apex(wall, outline) and is_below_top(wall, outline) and is_above_base(wall, outline)
 }

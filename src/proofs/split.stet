@@ -56,19 +56,11 @@ proof fn nearest_is_least(miss: F64, least: F64, gap: F64) {
   claim (miss * miss + gap * gap).sqrt() <= 4e12
 
   square_is_less(least, gap)
-  prove miss * miss + gap * gap >= 9e-13
-  prove miss * miss + least * least <= (miss * miss + gap * gap) * (1.0 + 8e-15)
-  root_is_less(miss * miss + least * least, miss * miss + gap * gap)
 }
 
 proof fn square_is_less(a: F64, b: F64) {
   require b.abs() <= 3e12, 0.0 <= a <= b.abs() * (1.0 + 1e-15) + 1e-30
   claim a * a <= b * b * (1.0 + 6e-15) + 1e-29
-}
-
-proof fn root_is_less(a: F64, b: F64) {
-  require 9e-13 <= b <= 2e25, 0.0 <= a <= b * (1.0 + 8e-15)
-  claim a.sqrt() <= b.sqrt() * (1.0 + 1e-14)
 }
 
 proof fn cube_is_less(a: F64, b: F64) {
@@ -94,7 +86,4 @@ proof fn quotient_is_small(bend: F64, length: F64, cube: F64, allowed: F64) {
   require 0.0 <= bend <= 1e31, 1e-5 <= length <= 4e6, 1e-6 <= allowed <= 1e6, 9e-19 <= cube <= 1e38
   require bend * length * length <= 8.0 * allowed * cube
   claim bend / cube * length * length / 8.0 <= allowed + 1e-7
-
-  prove bend <= 1e17 * cube
-  prove 0.0 <= bend / cube <= 2e17
 }
