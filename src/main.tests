@@ -1,6 +1,7 @@
 // These tests run the real main on a simulated machine.
 import server/scenarios {
-  CommandResult, check_all_or_nothing, read_file, run_command, start_command, write_file,
+  CommandResult, check_all_or_nothing, read_file, read_file_bytes, run_command, start_command,
+  write_file,
 }
 
 // The origin is 250 from the apex, where the radius is 150.
@@ -112,6 +113,16 @@ test "a drawing isn't overwritten when it comes through standard input" with sce
         == refusal(2, "the points would overwrite a file of outlines")
       expect read_file("sign") == file
     }
+  })
+}
+
+test "a drawing isn't overwritten when it had to be converted on its way in" with scenarios {
+  latin_1 = concat(["# Caf", [u8(0xe9)], "\n", stroke])
+  with_tool(() => {
+    write_file("sign", latin_1)
+    expect run_command("{cone} --tolerance 1 -o sign", input: "# Café\n{stroke}")
+      == refusal(2, "the points would overwrite a file of outlines")
+    expect read_file_bytes("sign") == latin_1
   })
 }
 
