@@ -126,6 +126,56 @@ test "a drawing isn't overwritten when it had to be converted on its way in" wit
   })
 }
 
+// The ways in which editors save text.
+type Charset = utf8 | marked_utf8 | latin_1 | utf16_little | utf16_big
+
+table LineEnd | characters: Str {
+  lf          | "\n"
+  cr_lf       | "\r\n"
+  cr          | "\r"
+}
+
+// A line that may come before the first heading. In UTF-16, č and 上 hold the bytes of CR and LF.
+type Preface = blank | spaces | comment(Text) | foreign_comment
+
+data TextFile { charset: Charset, line_end: LineEnd, preface: List<Preface> }
+
+fn TextFile.ending_with(self, body: [Str]) -> List<u8> {
+  lines = @preface.map(line => match line {
+    :blank => ""
+    :spaces => " \t"
+    :comment(words) => " #{words.replace("\n", " ").replace("\r", " ")}"
+    :foreign_comment => "# Café č 上 x"
+  })
+
+  text = (lines + body.map(line => "{line}")).join(@line_end.characters)
+  match @charset {
+    :utf8 => copy text.bytes
+    :marked_utf8 => concat(["\u{feff}", text])
+    :latin_1 => text.chars.map(c => u8.of(Int(c)) else '?')
+    :utf16_little => "\u{feff}{text}".to_utf16().flat_map(unit => concat([unit.le_bytes()]))
+    :utf16_big => "\u{feff}{text}".to_utf16().flat_map(unit => concat([unit.be_bytes()]))
+  }
+}
+
+test "a file is kept just if it's a drawing, whatever its encoding, comments and first name" (
+  file: TextFile,
+  name: Text,
+) with scenarios {
+  sign = file.ending_with(["outline {name}", "0 0", "0 50"])
+  notes = file.ending_with(["outlines to do", "H"])
+  with_tool(() => {
+    write_file("sign", sign)
+    expect run_command("{cone} --tolerance 1 -o sign", input: stroke)
+      == refusal(2, "the points would overwrite a file of outlines")
+    expect read_file_bytes("sign") == sign
+
+    write_file("notes", notes)
+    expect run_command("{cone} --tolerance 1 -o notes", input: stroke) == CommandResult {}
+    expect read_file("notes") == stroke_points
+  })
+}
+
 test "earlier points, and any other file that isn't a drawing, are replaced" with scenarios {
   with_tool(() => {
     write_file("out", each(stroke_points + stroke, "", "# notes\n", "outlines to do\n"))
