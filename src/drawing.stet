@@ -66,15 +66,6 @@ pub fn parse(file: [u8]) -> List<Outline> {
   drafts.map((name, draft) => finish(name, draft))
 }
 
-// A file of outlines begins with a heading, after any lines that are ignored.
-pub fn is_ignored(line: [u8]) -> Bool {
-  (parse_line(line) catch _ { return false }) is :nothing
-}
-
-pub fn is_heading(line: [u8]) -> Bool {
-  (parse_line(line) catch _ { return false }) is :heading(_)
-}
-
 fn parse_line(bytes: [u8]) -> Entry {
   line = (bytes.utf8() else fail Problem.not_utf8).trim()
   if line.is_empty() or line.starts_with("#") { return :nothing }

@@ -5,6 +5,7 @@ import system
 import ./drawing { Outline }
 import ./layout { Layout }
 import ./points_file
+import ./recognition
 import ./split { Tolerance }
 import ./wall { Cone, Degrees, Distance, Height, Placement, Wall }
 
@@ -85,11 +86,7 @@ fn holds_drawing(out: Path?) -> Bool {
   // Reading a pipe or a terminal could wait forever.
   if io.stat(path)?.kind != :file { return false }
   var reader = io.reader(path)
-  while reader.read_line() is some(line) {
-    if not drawing.is_ignored(line) { return drawing.is_heading(line) }
-  }
-
-  false
+  recognition.is_drawing(edit reader)
 }
 
 fn would_overwrite_drawing(out: Path?) -> Bool {

@@ -103,7 +103,8 @@ test "input that can't be used is refused with 2" with scenarios {
 }
 
 test "a drawing isn't overwritten when it comes through standard input" with scenarios {
-  file = each("", "\u{feff}", "# A sign\r\n\r\n  ", "#{"-".repeat(70_000)}\n") + stroke
+  long_comment = "#{"-".repeat(70_000)}\n"
+  file = each("", "\u{feff}", "# A sign\r\n\r\n  ", "# One\rout\rcomment\n", long_comment) + stroke
   with_tool(() => {
     write_file("sign", file)
 
