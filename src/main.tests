@@ -1,4 +1,5 @@
 // These tests run the real main on a simulated machine.
+import file_details
 import server/scenarios {
   CommandResult, check_all_or_nothing, read_file, read_file_bytes, run_command, start_command,
   write_file,
@@ -124,6 +125,15 @@ test "a drawing isn't overwritten when it had to be converted on its way in" wit
     expect run_command("{cone} --tolerance 1 -o sign", input: "# Café\n{stroke}")
       == refusal(2, "the points would overwrite a file of outlines")
     expect read_file_bytes("sign") == latin_1
+  })
+}
+
+test "a drawing that this user may not read isn't overwritten" with scenarios {
+  with_tool(() => {
+    file_details.chmod("in", 0x80)  // It may only be written.
+    expect run_command("{cone} --tolerance 1 -o in", input: stroke)
+      == refusal(3, "couldn't write the points: \"in\": access is denied")
+    expect read_file("in") == stroke
   })
 }
 
