@@ -90,9 +90,11 @@ fn holds_drawing(out: Path?) -> Bool {
 }
 
 fn would_overwrite_drawing(out: Path?) -> Bool {
-  // A disk that fails isn't taken to hold no drawing.
+  // A file is only replaced once it's been seen to hold no drawing. Standard output is also
+  // written if we're denied a look at it, but not if the disk fails.
   claim if succeeds and not result {
-    holds_drawing(out) returned false or holds_drawing(out) failed io.Error { reason: :denied, .. }
+    holds_drawing(out) returned false
+      or (out is none and holds_drawing(out) failed io.Error { reason: :denied, .. })
   }
 
   holds_drawing(out) catch e {
