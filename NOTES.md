@@ -15,6 +15,7 @@
 
 ## Other rules
 - The points never go into a file of outlines, even one that isn't this run's drawing, since a piped drawing can't be traced to its file. That's any file whose first word, after comments, is `outline`, even if it has mistakes, ends its lines with CR, or is in Latin-1 or in UTF-16 with a byte-order mark. With `> FILE`, though, the shell empties the file before the command starts.
+- A file after `-o` that the user may not read isn't replaced, since it could be a drawing. The command exits with 3.
 - A cylinder has no apex and is refused, as is any wall whose radii differ by less than a millionth of its height.
 - An outline may reach the wall's edge, and pass it by up to 0.000001 for rounding.
 - An outline gets one reason for its rejection: the apex first, then the top, then the base.

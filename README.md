@@ -58,7 +58,7 @@ Each item says what's proved, for every input, and then where the proof stops.
 - **Acceptance.** A drawing is accepted exactly when no outline touches or encloses the apex, and each segment's start and nearest point to the apex are at most 0.000001 past the top and the base. Each outline that's at fault is named, no other is, and the reason is the first that applies. Placing a segment on the unrolled wall, finding its nearest point, measuring how far a point is past an edge, and the message's words and distance are only tested.
 - **The tolerance.** Choosing where a piece ends always finishes and moves forward. For every piece, L/2 or else kL²/8 is at least 0.0000016 under the tolerance, where k is the curvature at any point of it, and however the floats round. That leaves out points within 0.000001 of the apex, which are already rejected. That those formulas bound the true curve's chord error is only tested, as is measuring each segment's length and distance from the apex, and the wall's angle.
 - **The points.** Each accepted outline is traced once, in order, with your tolerance. Its points start at its first corner, go from one end of such a piece to the other without cutting a corner, and end at the first corner again. A row is made for each point, in that order, and for nothing else. Where a point lands on the wall, and the row's text and its way to the output, are only tested.
-- **Writing.** No points are written unless the whole drawing was accepted, and their destination was first looked at and not found to be a file of outlines. If looking fails, for any reason but being denied, nothing is written. The command changes files in no other way. Recognizing a file of outlines is only tested, as is that other files are replaced. Another program could still put one there after the look.
+- **Writing.** No points are written unless the whole drawing was accepted, and their destination was first looked at and not found to be a file of outlines. If looking fails, nothing is written, except to a standard output that this user is denied a look at. The command changes files in no other way. Recognizing a file of outlines is only tested, as is that other files are replaced. Another program could still put one there after the look.
 
 Checked on every run: that no two corners in a row are the same, and that the wall's and each segment's measurements are in the ranges that the proofs assume. The proofs don't rule out a panic.
 

@@ -98,8 +98,8 @@ fn would_overwrite_drawing(out: Path?) -> Bool {
   }
 
   holds_drawing(out) catch e {
-    // What this user may not read isn't the drawing that they gave us.
-    if e.reason is :denied { return false }
+    // Standard output may have been opened for us by another user, as under sudo.
+    if out is none and e.reason is :denied { return false }
     fail Failure.write_failed("couldn't write the points: {e}")
   }
 }
