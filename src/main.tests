@@ -83,6 +83,22 @@ test "a drawing that laps the wall is written, with a warning" with scenarios {
   })
 }
 
+// The apex is at (0, 500), and the fan reaches 144 degrees to each side of the origin.
+const roof = "--base-radius 400 --top-radius 0 --height 300 --at-height 0 --tolerance 999"
+
+test "a logo that's moved around the wall by the others is named" with scenarios {
+  front = "outline front\n-50 200\n50 200\n"
+  right = "outline right\n250 700\n200 750\n"
+  left = "outline left\n-250 650\n-200 750\n"
+  with_tool(() => {
+    expect run_command(roof, input: front + right).stderr == ""
+    run = run_command(roof, input: front + right + left)
+    expect run.exit_code == 0
+    expect run.stderr
+      == "wall-letters: warning: outline \"right\" goes the long way around the apex with its neighbors, and would land elsewhere by itself\n"
+  })
+}
+
 test "input that can't be used is refused with 2" with scenarios {
   with_tool(() => {
     expect run_command("{cone} --tolerance 1 x") == refusal(2, "\"x\": no such file or folder")
