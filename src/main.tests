@@ -99,6 +99,36 @@ test "a logo that's moved around the wall by the others is named" with scenarios
   })
 }
 
+// Returns an outline between two angles about the roof's apex.
+fn roof_stroke(name: Str, from_degrees: Int, to_degrees: Int) -> Text {
+  ends = [from_degrees, to_degrees].map(degrees => {
+    angle = F64(degrees).to_radians()
+    "{300.0 * angle.sin()} {500.0 - 300.0 * angle.cos()}\n"
+  })
+
+  "outline {name}\n{ends.join("")}"
+}
+
+fn rows_of(name: Str, run: CommandResult) -> List<Text> {
+  run.stdout.lines().filter(row => row.starts_with("{name},")).map(row => "{row}")
+}
+
+type OnFan = Int where -140 <= it <= 140
+type Logos = List<OnFan> where 1 <= it.size <= 5
+
+test "within the fan, an outline lands where it does by itself, or else is named" (logos: Logos)
+    with scenarios {
+  outlines = List.filled_by(logos.size, i => roof_stroke("{i}", logos[i] - 3, logos[i] + 3))
+  with_tool(() => {
+    together = run_command(roof, input: outlines.join(""))
+    expect together.exit_code == 0
+    for i, outline in outlines {
+      is_moved = rows_of("{i}", together) != rows_of("{i}", run_command(roof, input: outline))
+      expect is_moved == together.stderr.contains("outline \"{i}\"")
+    }
+  })
+}
+
 test "input that can't be used is refused with 2" with scenarios {
   with_tool(() => {
     expect run_command("{cone} --tolerance 1 x") == refusal(2, "\"x\": no such file or folder")
