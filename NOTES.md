@@ -1,6 +1,7 @@
 # Notes
 
 ## Open questions about the spec
+- **Should a drawing that lies within the wall's fan always be slit straight behind the apex?** It's slit in its widest empty wedge, which keeps a word behind the apex together. But on a roof whose fan is 288°, of two logos at 82° to the left and 138° to the right, the right one goes the long way around, and lands 90° from where it does by itself. A warning names it. Slitting behind the apex would leave the logos where they were drawn, but on a nearly flat roof would narrow a gap between letters that falls there. An option could leave the choice to the user.
 - **What if an outline runs over the wall's top or bottom edge?** The spec only names the apex. Such an outline is rejected by name too, since its points wouldn't be on the wall.
 - **Are the other outlines written when one is rejected?** No: a sign with a letter missing could be made by mistake. Every rejected outline is named, and nothing is written.
 - **What does "encloses" mean for an outline that crosses itself or spirals?** It encloses the apex if it's in the way in every direction from the apex. So a ring that's drawn as one outline is rejected, as is a spiral of a full turn, and a C around the apex isn't, however narrow its opening.
@@ -21,5 +22,6 @@
 - An outline gets one reason for its rejection: the apex first, then the top, then the base.
 - A drawing may go on around the back of the wall. If it spans more than a full turn, it's written with a warning that it may overlap itself.
 - Lettering behind the apex could be rolled either way around. The sheet is slit in the widest empty wedge about the apex, so that letters stay together. The drawing's origin counts as lettering there, so it divides a wedge in two. If there's no empty wedge, each outline goes around the side that its middle is on, and the warning above is given.
+- An outline that goes the long way around the apex is named in a warning, if the drawing would also fit in one turn of the wall with every outline going the short way.
 - A corner that repeats the one before it, or a last corner that repeats the first, is dropped.
 - A name is the rest of its line, can't hold control characters, and is written to the CSV unchanged, apart from quoting.

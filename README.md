@@ -20,6 +20,8 @@ The drawing's origin lands at `--at-height`, and `--azimuth` degrees around from
 
 The drawing lies on the wall as a sheet of paper would. So a straight baseline doesn't stay level: its ends curve away from the apex.
 
+Lettering far around the apex is rolled the way that keeps it with its neighbors. If a warning says that an outline "goes the long way around" and you didn't mean that, map it in a run of its own.
+
 ## The outlines
 They come from the named file, or from standard input.
 
@@ -64,5 +66,5 @@ Checked on every run: that no two corners in a row are the same, and that the wa
 
 Also only tested:
 - That points are on the wall where they were placed, with true lengths, not mirrored and not torn apart. Generated outlines and whole signs, in front of, beside and behind the apex, are compared with plain models, both inside the program and from its printed points. The chord errors are measured in both places too.
-- Reading the options and the outlines, the exit codes, and the warning about going more than once around.
+- Reading the options and the outlines, the exit codes, and the warnings.
 - That `-o` saves all or nothing. Standard output can't be taken back, so after a failure there, only the exit code tells you that the sign isn't whole.

@@ -52,10 +52,40 @@ pub fn Layout.new(wall: Wall, outlines: [Outline]) -> Layout {
   Layout { wall, outlines: placed }
 }
 
-pub fn Layout.goes_past_a_full_turn(self) -> Bool {
-  if @outlines.is_empty() { return false }
-  span = Span.of(@outlines.flat_map(placed => placed.angles))
-  span.high - span.low > @wall.fan_angle()
+// Why a drawing that was accepted may not land as its owner expects.
+pub type Warning = past_a_full_turn | long_way(name: Text)
+
+pub fn Warning.message(self) -> Text {
+  match self {
+    :past_a_full_turn => "the drawing goes more than once around the wall, and may overlap itself"
+    :long_way(name) => "outline \"{name}\" goes the long way around the apex with its neighbors, "
+      + "and would land elsewhere by itself"
+  }
+}
+
+pub fn Layout.warnings(self) -> List<Warning> {
+  var warnings = List<Warning>()
+  if @goes_past_a_full_turn() { warnings.push(:past_a_full_turn) }
+
+  // If the drawing would also fit with every outline going the short way, that may be what's meant.
+  spans = @spans()
+  if fits_in_a_turn(@wall, spans.map(span => span.by_the_short_way())) {
+    for i, placed in @outlines {
+      if spans[i].goes_the_long_way() { warnings.push(:long_way(placed.outline.name)) }
+    }
+  }
+
+  warnings
+}
+
+fn Layout.goes_past_a_full_turn(self) -> Bool { not fits_in_a_turn(@wall, @spans()) }
+
+fn Layout.spans(self) -> List<Span> { @outlines.map(placed => Span.of(placed.angles)) }
+
+fn fits_in_a_turn(wall: Wall, spans: [Span]) -> Bool {
+  if spans.is_empty() { return true }
+  whole = Span.of(spans.map(span => span.low) + spans.map(span => span.high))
+  whole.high - whole.low <= wall.fan_angle()
 }
 
 // Passes each outline's points to `visit` in order, with the first again at the end. They aren't

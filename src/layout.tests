@@ -70,6 +70,17 @@ test "a letter behind the apex keeps its hole, wherever each begins" {
   expect gap.length() < 1e-9
 }
 
+test "an outline is only said to go the long way if the short way would fit too" {
+  expect on_roof(stroke("A", -85, -79) + stroke("B", 140, 150)).warnings() == [:long_way("B")]
+  expect on_roof(stroke("A", 0, 170) + stroke("B", 190, 250)).warnings().is_empty()
+}
+
+test "neither way is the long one for a letter that's straight behind the apex" {
+  half_width = each(1..=40)
+  way = each(1, -1)
+  expect on_roof(stroke("A", 180 - way * half_width, 180 + way * half_width)).warnings().is_empty()
+}
+
 test "a drawing that's wider than the fan is noticed" {
   expect not on_roof(stroke("A", 0, 143) + stroke("B", 0, -144)).goes_past_a_full_turn()
   expect on_roof(stroke("A", 0, 145) + stroke("B", 0, -144)).goes_past_a_full_turn()

@@ -126,11 +126,7 @@ fn run(options: Options) {
   }
 
   placed = Layout(placed_wall, outlines)
-  if placed.goes_past_a_full_turn() {
-    print_message(
-      "warning: the drawing goes more than once around the wall, and may overlap itself"
-    )
-  }
+  for warning in placed.warnings() { print_message("warning: {warning.message()}") }
 
   io.save_or_print(destination, add => points_file.write(placed, options.tolerance, add)) catch e {
     fail Failure.write_failed("couldn't write the points: {e}")
