@@ -129,6 +129,19 @@ test "within the fan, an outline lands where it does by itself, or else is named
   })
 }
 
+const torn = "wall-letters: warning: the drawing has no gap to be slit along, "
+  + "so lettering behind the apex may be torn apart"
+
+test "a letter isn't parted from its hole without a warning" with scenarios {
+  rows =
+    roof_stroke("front", -70, 70) + roof_stroke("right", 60, 175) + roof_stroke("left", -175, -60)
+  letter = roof_stroke("letter", 168, 190) + roof_stroke("hole", 182, 186)
+  with_tool(() => {
+    run = run_command(roof, input: rows + letter)
+    expect run.exit_code == 0 and run.stderr.lines().has(torn)
+  })
+}
+
 test "input that can't be used is refused with 2" with scenarios {
   with_tool(() => {
     expect run_command("{cone} --tolerance 1 x") == refusal(2, "\"x\": no such file or folder")
