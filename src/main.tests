@@ -4,6 +4,7 @@ import server/scenarios {
   CommandResult, check_all_or_nothing, read_file, read_file_bytes, run_command, start_command,
   write_file,
 }
+import vectors { Vec3, vec3 }
 
 // The origin is 250 from the apex, where the radius is 150.
 const cone = "--base-radius 300 --top-radius 0 --height 400 --at-height 200"
@@ -139,6 +140,34 @@ test "a letter isn't parted from its hole without a warning" with scenarios {
   with_tool(() => {
     run = run_command(roof, input: rows + letter)
     expect run.exit_code == 0 and run.stderr.lines().has(torn)
+  })
+}
+
+fn position_in(row: Str) -> Vec3<F64> {
+  numbers = row.split(',').filter_map(cell => cell.to_float())
+  vec3(numbers[1], numbers[2], numbers[3])  // The first is the outline's name.
+}
+
+type Sweep = Int where 1 <= it <= 170
+type Sweeps = List<Sweep> where 2 <= it.size <= 12
+
+test "outlines that meet in the drawing meet on the wall, or else there's a warning" (
+  start: OnFan,
+  sweeps: Sweeps,
+) with scenarios {
+  // Each begins where the one before ends, and they stop once they've made a ring.
+  var ends = List.filled_by(sweeps.size + 1, i => start + min(sweeps[..i].sum(), 360))
+  ends.dedup()
+  outlines = List.filled_by(ends.size - 1, i => roof_stroke("{i}", ends[i], ends[i + 1]))
+  with_tool(() => {
+    run = run_command(roof, input: outlines.join(""))
+    is_ring = ends.last() == start + 360
+    expect run.stderr.lines().has(torn) == is_ring
+    if is_ring { return }
+    for i in 1..outlines.size {
+      gap = position_in(rows_of("{i - 1}", run)[1]) - position_in(rows_of("{i}", run)[0])
+      expect gap.length() < 2e-6
+    }
   })
 }
 
