@@ -5,7 +5,7 @@
 - **What if an outline runs over the wall's top or bottom edge?** The spec only names the apex. Such an outline is rejected by name too, since its points wouldn't be on the wall.
 - **Are the other outlines written when one is rejected?** No: a sign with a letter missing could be made by mistake. Every rejected outline is named, and nothing is written.
 - **What does "encloses" mean for an outline that crosses itself or spirals?** It encloses the apex if it's in the way in every direction from the apex. So a ring that's drawn as one outline is rejected, as is a spiral of a full turn, and a C around the apex isn't, however narrow its opening.
-- **Where should a drawing be slit if it leaves no empty wedge about the apex,** as with staggered rows of text all the way around? It can't be rolled without parting some neighbors, so rule 4 can't be kept in full. It's written with a warning, each outline whole, but a letter right behind the apex may then be parted from its hole. Refusing such a drawing is the other choice.
+- **Where should a drawing be slit if it leaves no empty wedge about the apex,** as with staggered rows of text all the way around? It can't be rolled without parting some neighbors, so rule 4 can't be kept in full. It's written with each outline whole, and a warning that it may be torn apart: a letter right behind the apex can be parted from its hole. Refusing such a drawing is the other choice.
 
 ## Rules that must always hold
 1. Every point is on the wall, and a length measured along the wall is the same as in my drawing.
@@ -21,7 +21,7 @@
 - An outline may reach the wall's edge, and pass it by up to 0.000001 for rounding.
 - An outline gets one reason for its rejection: the apex first, then the top, then the base.
 - A drawing may go on around the back of the wall. If it spans more than a full turn, it's written with a warning that it may overlap itself.
-- Lettering behind the apex could be rolled either way around. The sheet is slit in the widest empty wedge about the apex, so that letters stay together. The drawing's origin counts as lettering there, so it divides a wedge in two. If there's no empty wedge, each outline goes around the side that its middle is on, and the warning above is given.
+- Lettering behind the apex could be rolled either way around. The sheet is slit in the widest empty wedge about the apex, so that letters stay together. The drawing's origin counts as lettering there, so it divides a wedge in two. If there's no empty wedge, each outline goes around the side that its middle is on, with a warning that the lettering may be torn apart.
 - An outline that goes the long way around the apex is named in a warning, if the drawing would also fit in one turn of the wall with every outline going the short way.
 - A corner that repeats the one before it, or a last corner that repeats the first, is dropped.
 - A name is the rest of its line, can't hold control characters, and is written to the CSV unchanged, apart from quoting.

@@ -41,8 +41,8 @@ pub fn Span.by_the_short_way(self) -> Span {
 }
 
 // Returns the middle of the widest range of angles from 0 to tau that no span covers, on any turn.
-// Returns pi if they cover every angle.
-pub fn widest_gap(spans: [Span]) -> F64 {
+// Returns none if they cover every angle.
+pub fn widest_gap(spans: [Span]) -> F64? {
   var first_turn = spans.map(span => {
     low = span.low.floor_mod(tau)
     Span { low, high: low + (span.high - span.low) }
@@ -50,7 +50,7 @@ pub fn widest_gap(spans: [Span]) -> F64 {
 
   first_turn.sort_by(span => span.low)
 
-  var covered = 0.0, widest = Span { low: pi, high: pi }
+  var covered = 0.0, widest = Span { low: 0.0, high: 0.0 }
   for span in first_turn { covered = max(covered, span.high - tau) }
   first_turn.push(Span { low: tau, high: tau })
   for span in first_turn {
@@ -61,7 +61,7 @@ pub fn widest_gap(spans: [Span]) -> F64 {
     covered = max(covered, span.high)
   }
 
-  widest.middle()
+  if widest.high - widest.low > hairline { widest.middle() } else { none }
 }
 
 test "the widest gap is found among spans that are unsorted, nested or across 0" {
@@ -70,9 +70,10 @@ test "the widest gap is found among spans that are unsorted, nested or across 0"
     Span { low: -1.0, high: 1.0 },
     Span { low: 0.2, high: 0.4 },
   ]
-  expect widest_gap(spans).is_near(2.0, 1e-12)
-  expect widest_gap([Span { low: 0.5, high: 4.0 }]).is_near((4.0 + tau) / 2.0, 1e-12)
-  expect widest_gap([Span { low: -4.0, high: 1.0 }, Span { low: 0.0, high: 3.0 }]) == pi
+  expect widest_gap(spans) is some(inner) and inner.is_near(2.0, 1e-12)
+  expect widest_gap([Span { low: 0.5, high: 4.0 }]) is some(last)
+    and last.is_near((4.0 + tau) / 2.0, 1e-12)
+  expect widest_gap([Span { low: -4.0, high: 1.0 }, Span { low: 0.0, high: 3.0 }]) is none
 }
 
 test "unwrapping follows an outline across the half turn" {

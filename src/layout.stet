@@ -9,7 +9,7 @@ import ./split { Segment, Tolerance }
 import ./wall { Wall }
 
 // Only `Layout.new` can make one, so no rejected outline is ever traced.
-pub type Layout { wall: Wall, outlines: List<Placed> }
+pub type Layout { wall: Wall, outlines: List<Placed>, has_gap: Bool }
 
 // An outline, with the angle about the apex of each corner.
 data Placed { outline: Outline, angles: List<F64> } where angles.size == outline.corners.size
@@ -42,22 +42,25 @@ pub fn Layout.new(wall: Wall, outlines: [Outline]) -> Layout {
 
   // A flat sheet has to be slit to the apex before it can be rolled. Slitting it where the drawing
   // is emptiest keeps the letters together, even those that are behind the apex.
-  slit = angles.widest_gap(placed.map(one => Span.of(one.angles)))
+  gap = angles.widest_gap(placed.map(one => Span.of(one.angles)))
+  slit = gap else pi
   for edit one in placed {
     middle = Span.of(one.angles).middle()
     turns = nearest_turn(middle, slit - pi) - middle
     for edit angle in one.angles { angle += turns }
   }
 
-  Layout { wall, outlines: placed }
+  Layout { wall, outlines: placed, has_gap: gap is not none }
 }
 
 // Why a drawing that was accepted may not land as its owner expects.
-pub type Warning = past_a_full_turn | long_way(name: Text)
+pub type Warning = past_a_full_turn | no_gap | long_way(name: Text)
 
 pub fn Warning.message(self) -> Text {
   match self {
     :past_a_full_turn => "the drawing goes more than once around the wall, and may overlap itself"
+    :no_gap =>
+      "the drawing has no gap to be slit along, " + "so lettering behind the apex may be torn apart"
     :long_way(name) => "outline \"{name}\" goes the long way around the apex with its neighbors, "
       + "and would land elsewhere by itself"
   }
@@ -66,6 +69,7 @@ pub fn Warning.message(self) -> Text {
 pub fn Layout.warnings(self) -> List<Warning> {
   var warnings = List<Warning>()
   if @goes_past_a_full_turn() { warnings.push(:past_a_full_turn) }
+  if not @has_gap { warnings.push(:no_gap) }
 
   // If the drawing would also fit with every outline going the short way, that may be what's meant.
   spans = @spans()

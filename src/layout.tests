@@ -207,4 +207,5 @@ test "letters in front of, beside and behind the apex land together, as a plain 
   file = List.filled_by(sign.size, i => outline_text("{i}", sign[i].corners(site))).join("")
   layout = Layout(site.wall(), drawing.parse(file))
   expect ways_to_roll(sign).any(starts => layout.is_rolled_as(site, sign, starts))
+  expect layout.warnings().has(:no_gap) == widest_wedges(sign).is_empty()
 }
