@@ -1,21 +1,11 @@
 import vectors { vec2 }
-import ./sites { Site, outline_text }
+import ./sites { Site, outline_text, roof_stroke }
 import ./wall { Cone, Placement }
 
 // Its fan is 288 degrees wide. The origin is on the rim, and the apex is at (0, 500).
 fn on_roof(file: Str) -> Layout {
   roof = Cone { base_radius: 400.0, top_radius: 0.0, height: 300.0 }
   Layout(Wall(roof, Placement { height: 0.0 }), drawing.parse(file))
-}
-
-// Returns a stroke between two angles about the roof's apex.
-fn stroke(name: Str, from_degrees: Int, to_degrees: Int) -> Text {
-  ends = [from_degrees, to_degrees].map(degrees => {
-    angle = F64(degrees).to_radians()
-    "{300.0 * angle.sin()} {500.0 - 300.0 * angle.cos()}\n"
-  })
-
-  "outline {name}\n{ends.join("")}"
 }
 
 fn Layout.points(self, name: Str, tolerance: Tolerance) -> List<Point> {
@@ -55,9 +45,9 @@ test "an outline that passes behind the apex keeps its length" {
 test "letters on both sides of the line behind the apex stay together" {
   way = each(1, -1)
   layout = on_roof(
-    stroke("A", 0, 100 * way)
-      + stroke("B", 100 * way, 179 * way)
-      + stroke("C", 181 * way, 250 * way)
+    roof_stroke("A", 0, 100 * way)
+      + roof_stroke("B", 100 * way, 179 * way)
+      + roof_stroke("C", 181 * way, 250 * way)
   )
   gap = layout.points("B", 1000.0)[1].position - layout.points("C", 1000.0)[0].position
   expect gap.length().is_near(300.0 * (2.0).to_radians(), 0.01)
@@ -65,25 +55,28 @@ test "letters on both sides of the line behind the apex stay together" {
 }
 
 test "a letter behind the apex keeps its hole, wherever each begins" {
-  layout = on_roof(stroke("letter", 170, 190) + stroke("hole", 190, 175))
+  layout = on_roof(roof_stroke("letter", 170, 190) + roof_stroke("hole", 190, 175))
   gap = layout.points("letter", 1000.0)[1].position - layout.points("hole", 1000.0)[0].position
   expect gap.length() < 1e-9
 }
 
 test "an outline is only said to go the long way if the short way would fit too" {
-  expect on_roof(stroke("A", -85, -79) + stroke("B", 140, 150)).warnings() == [:long_way("B")]
-  expect on_roof(stroke("A", 0, 170) + stroke("B", 190, 250)).warnings().is_empty()
+  expect on_roof(roof_stroke("A", -85, -79) + roof_stroke("B", 140, 150)).warnings()
+    == [:long_way("B")]
+  expect on_roof(roof_stroke("A", 0, 170) + roof_stroke("B", 190, 250)).warnings().is_empty()
 }
 
 test "neither way is the long one for a letter that's straight behind the apex" {
   half_width = each(1..=40)
   way = each(1, -1)
-  expect on_roof(stroke("A", 180 - way * half_width, 180 + way * half_width)).warnings().is_empty()
+  expect on_roof(roof_stroke("A", 180 - way * half_width, 180 + way * half_width))
+    .warnings()
+    .is_empty()
 }
 
 test "a drawing that's wider than the fan is noticed" {
-  expect not on_roof(stroke("A", 0, 143) + stroke("B", 0, -144)).goes_past_a_full_turn()
-  expect on_roof(stroke("A", 0, 145) + stroke("B", 0, -144)).goes_past_a_full_turn()
+  expect not on_roof(roof_stroke("A", 0, 143) + roof_stroke("B", 0, -144)).goes_past_a_full_turn()
+  expect on_roof(roof_stroke("A", 0, 145) + roof_stroke("B", 0, -144)).goes_past_a_full_turn()
 }
 
 test "the points of any outline add up to its flat length" (site: Site, points: [(i8, i8); 4]) {

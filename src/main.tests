@@ -5,6 +5,7 @@ import server/scenarios {
   write_file,
 }
 import vectors { Vec3, vec3 }
+import ./sites { roof_stroke }
 
 // The origin is 250 from the apex, where the radius is 150.
 const cone = "--base-radius 300 --top-radius 0 --height 400 --at-height 200"
@@ -98,16 +99,6 @@ test "a logo that's moved around the wall by the others is named" with scenarios
     expect run.stderr
       == "wall-letters: warning: outline \"right\" goes the long way around the apex with its neighbors, and would land elsewhere by itself\n"
   })
-}
-
-// Returns an outline between two angles about the roof's apex.
-fn roof_stroke(name: Str, from_degrees: Int, to_degrees: Int) -> Text {
-  ends = [from_degrees, to_degrees].map(degrees => {
-    angle = F64(degrees).to_radians()
-    "{300.0 * angle.sin()} {500.0 - 300.0 * angle.cos()}\n"
-  })
-
-  "outline {name}\n{ends.join("")}"
 }
 
 fn rows_of(name: Str, run: CommandResult) -> List<Text> {

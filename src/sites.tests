@@ -119,6 +119,16 @@ pub fn outline_text(name: Str, corners: [Vec2<F64>]) -> Text {
   "outline {name}\n{corners.map(corner => "{corner.x} {corner.y}\n").join("")}"
 }
 
+// Returns an outline between two angles about an apex that's at (0, 500).
+pub fn roof_stroke(name: Str, from_degrees: Int, to_degrees: Int) -> Text {
+  ends = [from_degrees, to_degrees].map(degrees => {
+    angle = F64(degrees).to_radians()
+    "{300.0 * angle.sin()} {500.0 - 300.0 * angle.cos()}\n"
+  })
+
+  "outline {name}\n{ends.join("")}"
+}
+
 pub fn distance_to_chord(point: Vec3<F64>, start: Vec3<F64>, end: Vec3<F64>) -> F64 {
   chord = end - start
   if chord.length_squared() == 0.0 { return (point - start).length() }
