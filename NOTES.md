@@ -4,8 +4,9 @@
 - **Should a drawing that lies within the wall's fan always be slit straight behind the apex?** It's slit in its widest empty wedge, which keeps a word behind the apex together. But on a roof whose fan is 288°, of two logos at 82° to the left and 138° to the right, the right one goes the long way around, and lands 90° from where it does by itself. A warning names it. Slitting behind the apex would leave the logos where they were drawn, but on a nearly flat roof would narrow a gap between letters that falls there. An option could leave the choice to the user.
 - **What if an outline runs over the wall's top or bottom edge?** The spec only names the apex. Such an outline is rejected by name too, since its points wouldn't be on the wall.
 - **Are the other outlines written when one is rejected?** No: a sign with a letter missing could be made by mistake. Every rejected outline is named, and nothing is written.
-- **What does "encloses" mean for an outline that crosses itself or spirals?** It encloses the apex if it's in the way in every direction from the apex. So a ring that's drawn as one outline is rejected, as is a spiral of a full turn, and a C around the apex isn't, however narrow its opening.
+- **What does "encloses" mean for an outline that crosses itself or spirals?** It encloses the apex if it's in the way in every direction from the apex. So a ring that's drawn as one outline is rejected, as is a spiral of a full turn, and a C around the apex isn't, if there's a straight way out, however narrow. A G whose bar hides its opening from the apex is rejected, though the apex is outside its stroke. The other choice is to accept it, with the warning about going more than once around.
 - **Where should a drawing be slit if it leaves no empty wedge about the apex,** as with staggered rows of text all the way around? It can't be rolled without parting some neighbors, so rule 4 can't be kept in full. It's written with each outline whole, and a warning that it may be torn apart: a letter right behind the apex can be parted from its hole. Refusing such a drawing is the other choice.
+- **Should `-o` replace anything but earlier points when the drawing is piped in?** It replaces any file that isn't recognized as outlines, so `zcat sign.gz | wall-letters -o sign.gz` loses the drawing, against rule 5. Refusing would close that, but would also refuse to replace a harmless file.
 
 ## Rules that must always hold
 1. Every point is on the wall, and a length measured along the wall is the same as in my drawing.
@@ -24,4 +25,4 @@
 - Lettering behind the apex could be rolled either way around. The sheet is slit in the widest empty wedge about the apex, so that letters stay together. The drawing's origin counts as lettering there, so it divides a wedge in two. If there's no empty wedge, each outline goes around the side that its middle is on, with a warning that the lettering may be torn apart.
 - An outline that goes the long way around the apex is named in a warning, if the drawing would also fit in one turn of the wall with every outline going the short way.
 - A corner that repeats the one before it, or a last corner that repeats the first, is dropped.
-- A name is the rest of its line, can't hold control characters, and is written to the CSV unchanged, apart from quoting.
+- A name is the rest of its line, can't hold control characters, and is written to the CSV unchanged, apart from quoting. So a spreadsheet may take a name that begins with = for a formula.

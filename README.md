@@ -41,7 +41,7 @@ Each outline has a name of its own and at least two corners, and is closed for y
 ## The points
 They go to standard output, or to the file after `-o`. Each outline's rows are in order, include every corner, and end at its first point again. `distance` is measured along the outline on the wall, and `flat_x` and `flat_y` are the same point in the drawing.
 
-An outline that touches, crosses or encloses the apex, or runs past the wall's top or base, is rejected by name, and then nothing is written. The command also refuses to write into a file that holds outlines, however the drawing was given to it.
+An outline that touches, crosses or encloses the apex, or runs past the wall's top or base, is rejected by name, and then nothing is written. The command also refuses to write into a file that holds outlines, however the drawing was given to it. It can't recognize a drawing that's compressed or in another format.
 
 | Exit code | Meaning |
 |-|-|

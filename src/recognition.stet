@@ -11,7 +11,7 @@ type Encoding = narrow | utf16_little | utf16_big
 pub fn is_drawing(edit reader: io.Reader) -> Bool {
   encoding = skip_byte_order_mark(edit reader)
 
-  // of the word so far, or none in the rest of a comment
+  // `letters` counts how much of the word has been seen, and is none in the rest of a comment.
   var is_comment = false, letters: Size? = 0
   while next_character(edit reader, encoding) is some(character) {
     if letters is some(count) {
