@@ -207,6 +207,18 @@ test "a drawing isn't overwritten when it had to be converted on its way in" wit
   })
 }
 
+test "artwork in another format isn't overwritten" with scenarios {
+  artwork = "<svg><path d=\"M 0 0 L 0 50\"/></svg>\n"
+  (file, input) = each(("", stroke), ("in", ""))
+  with_tool(() => {
+    write_file("sign.svg", artwork)
+    run = run_command("{roof} --tolerance 50 -o sign.svg {file}", input: input)
+    expect read_file("sign.svg") == artwork
+    expect run.exit_code == 2 and run.stdout == ""
+    expect run.stderr.contains("overwrite") and run.stderr.contains("sign.svg")
+  })
+}
+
 test "a drawing that this user may not read isn't overwritten" with scenarios {
   with_tool(() => {
     file_details.chmod("in", 0x80)  // It may only be written.
