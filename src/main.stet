@@ -49,6 +49,11 @@ Options is cli.Cli {
   out as "-o --out FILE"
 }
 
+// These are written where they stand and never replaced, even if the shell has sent them to a file.
+const standard_streams: List<Text> = [
+  "/dev/stdout", "/dev/fd/1", "/proc/self/fd/1", "/dev/stderr", "/dev/fd/2", "/proc/self/fd/2",
+]
+
 type Failure = bad_input(Text) | write_failed(Text)
 
 fn place_wall(options: Options) -> Wall {
@@ -81,6 +86,16 @@ fn refuse_to_overwrite(file: Path, out: Path) {
 // A drawing that comes through standard input has no name to compare, and after a pipe there's no
 // telling which file it came from. So this goes by what's in the file that the points would go to.
 fn holds_drawing(out: Path?) -> Bool {
+  // An ordinary file after -o is kept unless it's empty or holds earlier points.
+  claim every contents: List<u8> {
+    if succeeds and out is some(file) and is_ordinary_file_with(file, contents) {
+      result == not (contents.size == 0 or is_earlier_points(contents))
+    }
+  }
+
+  claim if succeeds and out is some(file) { io.stat(file) returned _ }
+  claim never uses files except [files.read]
+
   path: Path = out else "/dev/stdout"
 
   // Reading a pipe or a terminal could wait forever.
@@ -155,4 +170,22 @@ fn main() -> u8 {
   }
 
   0
+}
+
+// What the claims mean.
+
+spec fn is_ordinary_file_with(path: Path, contents: [u8]) -> Bool {
+  not standard_streams.has(path.display())
+    and (any io.stat(looked_at) returned some(stat) { looked_at == path and stat.kind == :file })
+    and io.holds(path.display(), contents)
+}
+
+spec fn is_earlier_points(contents: [u8]) -> Bool {
+  has_first_line(contents, "outline,x,y,z,distance,flat_x,flat_y")
+    or has_first_line(contents, "\u{feff}outline,x,y,z,distance,flat_x,flat_y")
+}
+
+spec fn has_first_line(contents: [u8], line: [u8]) -> Bool {
+  if not line.is_prefix_of(contents) { return false }
+  contents[line.size..] is [] | ['\n', ..] | ['\r', '\n', ..]
 }

@@ -26,6 +26,10 @@ fn refusal(exit_code: u8, message: Str) -> CommandResult {
   CommandResult { exit_code, stderr: "wall-letters: {message}\n" }
 }
 
+fn refusal_to_overwrite(name: Str) -> CommandResult {
+  refusal(2, "the points would overwrite \"{name}\", which doesn't hold earlier points")
+}
+
 test "points come from a file or standard input, and go to a file or standard output"
     with scenarios {
   with_tool(() => {
@@ -216,6 +220,38 @@ test "artwork in another format isn't overwritten" with scenarios {
     expect read_file("sign.svg") == artwork
     expect run.exit_code == 2 and run.stdout == ""
     expect run.stderr.contains("overwrite") and run.stderr.contains("sign.svg")
+  })
+}
+
+const header = "outline,x,y,z,distance,flat_x,flat_y"
+
+// What a file that's nearly one of points can be made of.
+table Scrap    | text: Str {
+  mark         | "\u{feff}"
+  whole_header | header
+  cut_header   | "outline,x,y,z,distance,flat_x,flat_"
+  cr           | "\r"
+  lf           | "\n"
+  space        | " "
+  column       | ",notes"
+}
+
+test "a file is replaced just if it's empty or its first line is the header" (
+  scraps: [Scrap?; 4],
+  rest: List<u8>?,
+) with scenarios {
+  start = each("", header, "\u{feff}{header}")
+  file = concat([start, scraps.map(scrap => scrap?.text else "").join(""), rest else []])
+  first_line = file.utf8_lossy().replace("\r\n", "\n").cut('\n').0.replace("\u{feff}", "<mark>")
+  with_tool(() => {
+    write_file("art", file)
+    run = run_command("{cone} --tolerance 1 -o art", input: stroke)
+    if file.is_empty() or first_line == header or first_line == "<mark>{header}" {
+      expect run == CommandResult {} and read_file("art") == stroke_points
+    } else {
+      expect read_file_bytes("art") == file
+      expect run == refusal_to_overwrite("art")
+    }
   })
 }
 
