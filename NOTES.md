@@ -6,7 +6,6 @@
 - **Are the other outlines written when one is rejected?** No: a sign with a letter missing could be made by mistake. Every rejected outline is named, and nothing is written.
 - **What does "encloses" mean for an outline that crosses itself or spirals?** It encloses the apex if it's in the way in every direction from the apex. So a ring that's drawn as one outline is rejected, as is a spiral of a full turn, and a C around the apex isn't, if there's a straight way out, however narrow. A G whose bar hides its opening from the apex is rejected, though the apex is outside its stroke. The other choice is to accept it, with the warning about going more than once around.
 - **Where should a drawing be slit if it leaves no empty wedge about the apex,** as with staggered rows of text all the way around? It can't be rolled without parting some neighbors, so rule 4 can't be kept in full. It's written with each outline whole, and a warning that it may be torn apart: a letter right behind the apex can be parted from its hole. Refusing such a drawing is the other choice.
-- **Should `-o` replace anything but earlier points when the drawing is piped in?** It replaces any file that isn't recognized as outlines, so `zcat sign.gz | wall-letters -o sign.gz` loses the drawing, against rule 5. Refusing would close that, but would also refuse to replace a harmless file.
 
 ## Rules that must always hold
 1. Every point is on the wall, and a length measured along the wall is the same as in my drawing.
@@ -14,9 +13,13 @@
 3. An outline that touches, crosses or encloses the apex is rejected by name, even if its corners are well clear.
 4. The lettering lands where I placed it, upright and not mirrored, and isn't torn apart.
 5. I get the whole sign or nothing, and my drawing is never overwritten.
+6. `-o` never replaces a file that holds anything but earlier points.
 
 ## Other rules
-- The points never go into a file of outlines, even one that isn't this run's drawing, since a piped drawing can't be traced to its file. That's any file whose first word, after comments, is `outline`, even if it has mistakes, ends its lines with CR, or is in Latin-1 or in UTF-16 with a byte-order mark. With `> FILE`, though, the shell empties the file before the command starts.
+- Standard output never takes the points into a file of outlines, even one that isn't this run's drawing, since a piped drawing can't be traced to its file. That's any file whose first word, after comments, is `outline`, even if it has mistakes, ends its lines with CR, or is in Latin-1 or in UTF-16 with a byte-order mark. With `> FILE`, though, the shell empties the file before the command starts.
+- After `-o`, /dev/stdout and /dev/stderr count as standard output, as do 1 and 2 in /dev/fd and /proc/self/fd. Any other name that leads to an ordinary file counts as that file.
+- A file that has only the header, with no line end, holds earlier points. One that has only a byte-order mark or a blank line isn't empty.
+- A refusal to overwrite comes before any rejection of the drawing, so the command exits with 2 if both apply.
 - A file after `-o` that the user may not read isn't replaced, since it could be a drawing. The command exits with 3.
 - A cylinder has no apex and is refused, as is any wall whose radii differ by less than a millionth of its height.
 - An outline may reach the wall's edge, and pass it by up to 0.000001 for rounding.

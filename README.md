@@ -41,13 +41,15 @@ Each outline has a name of its own and at least two corners, and is closed for y
 ## The points
 They go to standard output, or to the file after `-o`. Each outline's rows are in order, include every corner, and end at its first point again. `distance` is measured along the outline on the wall, and `flat_x` and `flat_y` are the same point in the drawing.
 
-An outline that touches, crosses or encloses the apex, or runs past the wall's top or base, is rejected by name, and then nothing is written. The command also refuses to write into a file that holds outlines, however the drawing was given to it. It can't recognize a drawing that's compressed or in another format.
+An outline that touches, crosses or encloses the apex, or runs past the wall's top or base, is rejected by name, and then nothing is written.
+
+`-o` replaces an existing file only if it's empty or holds earlier points. That is, its first line is exactly the header, which may have a UTF-8 byte-order mark before it and CR LF after it. Any other file is left as it was. The command also refuses to send standard output into a file of outlines.
 
 | Exit code | Meaning |
 |-|-|
 | 0 | The points were written. |
 | 1 | Outlines were rejected. |
-| 2 | An option or the file of outlines is wrong, or the points would overwrite a drawing. |
+| 2 | An option or the file of outlines is wrong, or the points would overwrite a file that has to be kept. |
 | 3 | The points couldn't be written. |
 
 ## How the error is bounded
@@ -60,7 +62,7 @@ Each item says what's proved, for every input, and then where the proof stops.
 - **Acceptance.** A drawing is accepted exactly when no outline touches or encloses the apex, and each segment's start and nearest point to the apex are at most 0.000001 past the top and the base. Each outline that's at fault is named, no other is, and the reason is the first that applies. Placing a segment on the unrolled wall, finding its nearest point, measuring how far a point is past an edge, and the message's words and distance are only tested.
 - **The tolerance.** Choosing where a piece ends always finishes and moves forward. For every piece, L/2 or else kL²/8 is at least 0.0000016 under the tolerance, where k is the curvature at any point of it, and however the floats round. That leaves out points within 0.000001 of the apex, which are already rejected. That those formulas bound the true curve's chord error is only tested, as is measuring each segment's length and distance from the apex, and the wall's angle.
 - **The points.** Each accepted outline is traced once, in order, with your tolerance. Its points start at its first corner, go from one end of such a piece to the other without cutting a corner, and end at the first corner again. A row is made for each point, in that order, and for nothing else. Where a point lands on the wall, and the row's text and its way to the output, are only tested.
-- **Writing.** No points are written unless the whole drawing was accepted, and their destination was first looked at and not found to be a file of outlines. If looking fails, nothing is written, except to a standard output that this user is denied a look at. The command changes files in no other way. Recognizing a file of outlines is only tested, as is that other files are replaced. Another program could still put one there after the look.
+- **Writing.** No points are written unless the whole drawing was accepted, and their destination was first looked at and passed. An ordinary file after `-o` passes exactly when it's empty or its first line is the header. If looking fails, nothing is written, except to a standard output that this user is denied a look at. The command changes files in no other way. Recognizing a file of outlines behind standard output is only tested, as is that names such as /dev/stdout don't replace a file. Another program could still change the file after the look.
 
 Checked on every run: that no two corners in a row are the same, and that the wall's and each segment's measurements are in the ranges that the proofs assume. The proofs don't rule out a panic.
 

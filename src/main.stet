@@ -12,9 +12,9 @@ import ./wall { Cone, Degrees, Distance, Height, Placement, Wall }
 // Nothing is written unless every outline was accepted.
 claim before io.save_or_print(_, _) { Layout.new returned _ }
 
-// Nor is it written to a place that wasn't first found to hold no drawing.
+// Nor is it written to a place that wasn't first found to hold nothing that must be kept.
 claim before io.save_or_print(out, _) {
-  last would_overwrite_drawing(checked) returned false and identical(checked, out)
+  last would_overwrite_work(checked) returned false and identical(checked, out)
 }
 
 // There's no other way to change a file, or to print anything but the help.
@@ -80,12 +80,14 @@ fn read_outlines(file: Path?) -> List<Outline> {
 
 fn refuse_to_overwrite(file: Path, out: Path) {
   is_same = io.is_same_file(file, out) catch e { fail Failure.bad_input("{e}") }
-  if is_same { fail Failure.bad_input("--out is the file of outlines") }
+  if is_same {
+    fail Failure.bad_input("the points would overwrite \"{out}\", which is the file of outlines")
+  }
 }
 
 // A drawing that comes through standard input has no name to compare, and after a pipe there's no
 // telling which file it came from. So this goes by what's in the file that the points would go to.
-fn holds_drawing(out: Path?) -> Bool {
+fn must_be_kept(out: Path?) -> Bool {
   // An ordinary file after -o is kept unless it's empty or holds earlier points.
   claim every contents: List<u8> {
     if succeeds and out is some(file) and is_ordinary_file_with(file, contents) {
@@ -101,21 +103,32 @@ fn holds_drawing(out: Path?) -> Bool {
   // Reading a pipe or a terminal could wait forever.
   if io.stat(path)?.kind != :file { return false }
   var reader = io.reader(path)
-  recognition.is_drawing(edit reader)
+  if is_standard_stream(path) { return recognition.is_drawing(edit reader) }
+  not points_file.is_empty_or_points(edit reader)
 }
 
-fn would_overwrite_drawing(out: Path?) -> Bool {
-  // A file is only replaced once it's been seen to hold no drawing. Standard output is also
-  // written if we're denied a look at it, but not if the disk fails.
+fn is_standard_stream(path: Path) -> Bool { standard_streams.has(path.display()) }
+
+fn would_overwrite_work(out: Path?) -> Bool {
+  // A file is only replaced once it's been looked at. Standard output is also written if we're
+  // denied a look at it, but not if the disk fails.
   claim if succeeds and not result {
-    holds_drawing(out) returned false
-      or (out is none and holds_drawing(out) failed io.Error { reason: :denied, .. })
+    must_be_kept(out) returned false
+      or (out is none and must_be_kept(out) failed io.Error { reason: :denied, .. })
   }
 
-  holds_drawing(out) catch e {
+  must_be_kept(out) catch e {
     // Standard output may have been opened for us by another user, as under sudo.
     if out is none and e.reason is :denied { return false }
     fail Failure.write_failed("couldn't write the points: {e}")
+  }
+}
+
+fn describe_work(out: Path?) -> Text {
+  if out is some(path) and not is_standard_stream(path) {
+    "\"{path}\", which doesn't hold earlier points"
+  } else {
+    "a file of outlines"
   }
 }
 
@@ -136,8 +149,8 @@ fn run(options: Options) {
   }
 
   destination = options.out?.path()
-  if would_overwrite_drawing(destination) {
-    fail Failure.bad_input("the points would overwrite a file of outlines")
+  if would_overwrite_work(destination) {
+    fail Failure.bad_input("the points would overwrite {describe_work(destination)}")
   }
 
   placed = Layout(placed_wall, outlines)
@@ -175,7 +188,7 @@ fn main() -> u8 {
 // What the claims mean.
 
 spec fn is_ordinary_file_with(path: Path, contents: [u8]) -> Bool {
-  not standard_streams.has(path.display())
+  not is_standard_stream(path)
     and (any io.stat(looked_at) returned some(stat) { looked_at == path and stat.kind == :file })
     and io.holds(path.display(), contents)
 }

@@ -18,8 +18,11 @@ const stroke_points = """
 
   """
 
+const header = "outline,x,y,z,distance,flat_x,flat_y"
+const old_points = "{header}\nold,1,2,3,0,0,0\n"
+
 fn with_tool(scene: fn()) {
-  scenarios.run(main, autostart: false, files: [("in", stroke), ("old", "kept")], scene)
+  scenarios.run(main, autostart: false, files: [("in", stroke), ("old", old_points)], scene)
 }
 
 fn refusal(exit_code: u8, message: Str) -> CommandResult {
@@ -73,7 +76,7 @@ test "every rejected outline is named, and nothing is written" with scenarios {
       == CommandResult { exit_code: 1, stderr }
     expect run_command("{cone} --tolerance 1 -o old", input: input)
       == CommandResult { exit_code: 1, stderr }
-    expect read_file("old") == "kept"
+    expect read_file("old") == old_points
   })
 }
 
@@ -174,7 +177,7 @@ test "input that can't be used is refused with 2" with scenarios {
     expect run_command("{cone} --tolerance 1 --at-height 401 in")
       == refusal(2, "the placement is above the top of the wall")
     expect run_command("{cone} --tolerance 1 in -o ./in")
-      == refusal(2, "--out is the file of outlines")
+      == refusal(2, "the points would overwrite \"./in\", which is the file of outlines")
     expect read_file("in") == stroke
     for option in [
       "--tolerance 0", "--tolerance nan", "--height 0", "--top-radius -1", "--top-radius 300",
@@ -195,7 +198,7 @@ test "a drawing isn't overwritten when it comes through standard input" with sce
     // The second is what's left of the drawing after a filter.
     for input in [file, stroke] {
       expect run_command("{cone} --tolerance 1 -o sign", input: input)
-        == refusal(2, "the points would overwrite a file of outlines")
+        == refusal_to_overwrite("sign")
       expect read_file("sign") == file
     }
   })
@@ -206,7 +209,7 @@ test "a drawing isn't overwritten when it had to be converted on its way in" wit
   with_tool(() => {
     write_file("sign", latin_1)
     expect run_command("{cone} --tolerance 1 -o sign", input: "# Café\n{stroke}")
-      == refusal(2, "the points would overwrite a file of outlines")
+      == refusal_to_overwrite("sign")
     expect read_file_bytes("sign") == latin_1
   })
 }
@@ -222,8 +225,6 @@ test "artwork in another format isn't overwritten" with scenarios {
     expect run.stderr.contains("overwrite") and run.stderr.contains("sign.svg")
   })
 }
-
-const header = "outline,x,y,z,distance,flat_x,flat_y"
 
 // What a file that's nearly one of points can be made of.
 table Scrap    | text: Str {
@@ -296,7 +297,7 @@ fn TextFile.ending_with(self, body: [Str]) -> List<u8> {
   }
 }
 
-test "a file is kept just if it's a drawing, whatever its encoding, comments and first name" (
+test "a drawing is kept and told from other text, whatever its encoding, comments and first name" (
   file: TextFile,
   name: Text,
 ) with scenarios {
@@ -305,20 +306,37 @@ test "a file is kept just if it's a drawing, whatever its encoding, comments and
   with_tool(() => {
     write_file("sign", sign)
     expect run_command("{cone} --tolerance 1 -o sign", input: stroke)
-      == refusal(2, "the points would overwrite a file of outlines")
+      == refusal_to_overwrite("sign")
     expect read_file_bytes("sign") == sign
 
     write_file("notes", notes)
-    expect run_command("{cone} --tolerance 1 -o notes", input: stroke) == CommandResult {}
-    expect read_file("notes") == stroke_points
+    expect run_command("{cone} --tolerance 1 -o notes", input: stroke)
+      == refusal_to_overwrite("notes")
+    expect read_file_bytes("notes") == notes
+
+    // This is what decides when standard output goes to the file.
+    var sign_reader = io.reader("sign"), notes_reader = io.reader("notes")
+    expect recognition.is_drawing(edit sign_reader)
+    expect not recognition.is_drawing(edit notes_reader)
   })
 }
 
-test "earlier points, and any other file that isn't a drawing, are replaced" with scenarios {
+test "an empty file and earlier points are replaced, even after a spreadsheet has saved them"
+    with scenarios {
+  resaved = (old_points + "old,4,5,6,7,8,9\n".repeat(30)).replace("\n", "\r\n")
   with_tool(() => {
-    write_file("out", each(stroke_points + stroke, "", "# notes\n", "outlines to do\n"))
+    write_file("out", each(stroke_points + stroke, "", header, resaved, "\u{feff}{resaved}"))
     expect run_command("{cone} --tolerance 1 -o out", input: stroke) == CommandResult {}
     expect read_file("out") == stroke_points
+  })
+}
+
+test "notes, and a file that's nearly empty or nearly points, are kept" with scenarios {
+  file = each("# notes\n", "outlines to do\n", "\n", "\u{feff}", "{header},notes\n", "{header}\rI")
+  with_tool(() => {
+    write_file("out", file)
+    expect run_command("{cone} --tolerance 1 -o out", input: stroke) == refusal_to_overwrite("out")
+    expect read_file("out") == file
   })
 }
 

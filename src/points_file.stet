@@ -1,7 +1,20 @@
 // The CSV file of points.
 import csv
+import io
 import ./layout { Layout, Point }
 import ./split { Tolerance }
+
+const header = "outline,x,y,z,distance,flat_x,flat_y"
+const byte_order_mark = "\u{feff}"
+
+// Earlier points are known by their first line, to which a spreadsheet may have added a byte-order
+// mark and a CR.
+pub fn is_empty_or_points(edit reader: io.Reader) -> Bool {
+  if reader.fill(byte_order_mark.size + header.size + "\r\n".size) == 0 { return true }
+  text = reader.buffered().strip_prefix(byte_order_mark) else reader.buffered()
+  rest = text.strip_prefix(header) else return false
+  rest.is_empty() or rest.starts_with("\n") or rest.starts_with("\r\n")
+}
 
 pub fn write<E>(placed: Layout, tolerance: Tolerance, add: fn([u8]) fails E) {
   // Each point that's traced gets one row, before the next is traced.
@@ -12,7 +25,7 @@ pub fn write<E>(placed: Layout, tolerance: Tolerance, add: fn([u8]) fails E) {
   claim before layout.Placed.point_at(_) { row.calls.size == layout.Placed.point_at.calls.size }
   claim if succeeds { row.calls.size == layout.Placed.point_at.calls.size }
 
-  add("outline,x,y,z,distance,flat_x,flat_y\n")
+  add("{header}\n")
   placed.trace(tolerance, (name, point) => add(row(name, point)))
 }
 

@@ -1,5 +1,5 @@
-// Whether a file is a drawing, and so mustn't be overwritten. This asks much less than the parser
-// does, since a drawing that has to be converted or mended on its way in is still a drawing.
+// Whether a standard stream's file is a drawing, and so mustn't get the points. This asks much less
+// than the parser does, since a drawing that has to be converted or mended is still a drawing.
 import io
 
 const heading_word = "outline"

@@ -38,6 +38,26 @@ for command in 'map -o in < in' 'map -o link < in' 'map -o in < link' 'map -o in
   cmp in original
 done
 
+# So is artwork in any other format, even if standard output goes to it too.
+gzip < in > sign.gz
+cp sign.gz original
+ln -s sign.gz artwork
+for command in 'gzip -dc sign.gz | map -o sign.gz' 'map in -o artwork' \
+    'map in -o sign.gz >> sign.gz'; do
+  expect_exit 2 eval "($command)"
+  expect_text err overwrite
+  cmp sign.gz original
+done
+
+# A standard stream can add the points to other text, under any of its names, but not to a drawing.
+for stream in '>>' '-o /dev/stdout >>' '-o /dev/fd/1 >>' '-o /dev/stderr 2>>'; do
+  echo notes > log
+  expect_exit 0 eval "(map in $stream log)"
+  { echo notes; cat points.csv; } | cmp - log
+  cp in other
+  expect_exit 2 eval "(map in $stream other)"
+done
+
 # Looking at where the points go doesn't get in the way of a file, a pipe or a device.
 for command in 'map -o points.csv < in && cat points.csv' 'map < in' 'map in | cat' \
     'map in -o /dev/stdout | cat' 'map in > /dev/null && map in >> out'; do
