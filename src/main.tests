@@ -108,6 +108,23 @@ test "a logo that's moved around the wall by the others is named" with scenarios
   })
 }
 
+test "one logo doesn't move another" with scenarios {
+  input = "outline left\n-300 460\n-300 470\noutline right\n180 740\n210 780\n"
+  stdout = """
+    outline,x,y,z,distance,flat_x,flat_y
+    left,-54.493604,-235.911948,118.407049,0.000000,-300.000000,460.000000
+    left,-63.896124,-232.579632,119.102239,10.000000,-300.000000,470.000000
+    left,-54.493604,-235.911948,118.407049,20.000000,-300.000000,460.000000
+    right,-239.956781,4.554500,120.000000,0.000000,180.000000,740.000000
+    right,-279.949577,5.313583,90.000000,50.000000,210.000000,780.000000
+    right,-239.956781,4.554500,120.000000,100.000000,180.000000,740.000000
+
+    """
+  with_tool(() => {
+    expect run_command("{roof} --tolerance 50", input: input) == CommandResult { stdout }
+  })
+}
+
 fn rows_of(name: Str, run: CommandResult) -> List<Text> {
   run.stdout.lines().filter(row => row.starts_with("{name},")).map(row => "{row}")
 }
