@@ -158,24 +158,24 @@ fn widest_wedges(sign: [Letter]) -> List<Int> {
   List.filled_by(turn, at => at).filter(at => widest > 0 and widths[at] == widest)
 }
 
-// Returns each fair way to roll the sign, as the angle at which each letter starts.
-fn ways_to_roll(sign: [Letter]) -> List<List<Int>> {
-  wedges = widest_wedges(sign)
-  if wedges.is_empty() {
-    return [
-      sign.map(
-        letter => letter.start() - if 2 * letter.start() + letter.sweep() > turn { turn } else { 0 }
-      ),
-    ]
-  }
+fn fits_in_one_turn(site: Site, sign: [Letter], starts: [Int]) -> Bool {
+  ends = List.filled_by(sign.size, i => starts[i] + sign[i].sweep())
+  starts.all(start => ends.all(end => radians(F64(end - start)) <= site.fan_angle()))
+}
 
+// Returns each fair way to roll the sign, as the angle at which each letter starts.
+fn ways_to_roll(site: Site, sign: [Letter]) -> List<List<Int>> {
+  short_way = sign.map(
+    letter => letter.start() - if 2 * letter.start() + letter.sweep() > turn { turn } else { 0 }
+  )
+  wedges = widest_wedges(sign)
+  if wedges.is_empty() or fits_in_one_turn(site, sign, short_way) { return [short_way] }
   wedges.map(
     slit => sign.map(letter => letter.start() - if letter.start() > slit { turn } else { 0 })
   )
 }
 
 fn Layout.is_rolled_as(self, site: Site, sign: [Letter], starts: [Int]) -> Bool {
-  var low = Int.max_value(), high = Int.min_value()
   for i, letter in sign {
     middle = radians(F64(starts[i]) + F64(letter.sweep()) / 2.0)
     points = @points("{i}", 5.0)
@@ -183,12 +183,9 @@ fn Layout.is_rolled_as(self, site: Site, sign: [Letter], starts: [Int]) -> Bool 
     if not points.all(point => (point.position - site.land(point.flat, middle)).length() < 1e-7) {
       return false
     }
-
-    low = min(low, starts[i])
-    high = max(high, starts[i] + letter.sweep())
   }
 
-  @goes_past_a_full_turn() == (radians(F64(high - low)) > site.fan_angle())
+  @goes_past_a_full_turn() == not fits_in_one_turn(site, sign, starts)
 }
 
 test "letters in front of, beside and behind the apex land together, as a plain model says" (
@@ -199,6 +196,6 @@ test "letters in front of, beside and behind the apex land together, as a plain 
   if site.shape is :nearly_cylinder { return }
   file = List.filled_by(sign.size, i => outline_text("{i}", sign[i].corners(site))).join("")
   layout = Layout(site.wall(), drawing.parse(file))
-  expect ways_to_roll(sign).any(starts => layout.is_rolled_as(site, sign, starts))
+  expect ways_to_roll(site, sign).any(starts => layout.is_rolled_as(site, sign, starts))
   expect layout.warnings().has(:no_gap) == widest_wedges(sign).is_empty()
 }

@@ -129,20 +129,28 @@ fn rows_of(name: Str, run: CommandResult) -> List<Text> {
   run.stdout.lines().filter(row => row.starts_with("{name},")).map(row => "{row}")
 }
 
-type OnFan = Int where -140 <= it <= 140
+type OnFan = Int where -141 <= it <= 141
 type Logos = List<OnFan> where 1 <= it.size <= 5
 
-test "within the fan, an outline lands where it does by itself, or else is named" (logos: Logos)
-    with scenarios {
+fn expect_each_lands_as_by_itself(outlines: [Text]) {
+  together = run_command(roof, input: outlines.join(""))
+  expect together.exit_code == 0
+  for i, outline in outlines {
+    expect rows_of("{i}", together) == rows_of("{i}", run_command(roof, input: outline))
+  }
+
+  expect not together.stderr.contains("outline")
+}
+
+test "within the fan, an outline lands where it does by itself" (logos: Logos) with scenarios {
   outlines = List.filled_by(logos.size, i => roof_stroke("{i}", logos[i] - 3, logos[i] + 3))
-  with_tool(() => {
-    together = run_command(roof, input: outlines.join(""))
-    expect together.exit_code == 0
-    for i, outline in outlines {
-      is_moved = rows_of("{i}", together) != rows_of("{i}", run_command(roof, input: outline))
-      expect is_moved == together.stderr.contains("outline \"{i}\"")
-    }
-  })
+  with_tool(() => expect_each_lands_as_by_itself(outlines))
+}
+
+test "that holds right up to the fan's edges, however the corners round" with scenarios {
+  reach = each(0.01, 1.0, 50.0, 100.0, 200.0, 300.0, 400.0, 499.0)
+  outlines = [roof_stroke("0", -144, -140, reach), roof_stroke("1", 140, 144, reach)]
+  with_tool(() => expect_each_lands_as_by_itself(outlines))
 }
 
 const torn = "wall-letters: warning: the drawing has no gap to be slit along, "

@@ -120,10 +120,10 @@ pub fn outline_text(name: Str, corners: [Vec2<F64>]) -> Text {
 }
 
 // Returns an outline between two angles about an apex that's at (0, 500).
-pub fn roof_stroke(name: Str, from_degrees: Int, to_degrees: Int) -> Text {
+pub fn roof_stroke(name: Str, from_degrees: Int, to_degrees: Int, reach: F64 = 300.0) -> Text {
   ends = [from_degrees, to_degrees].map(degrees => {
     angle = F64(degrees).to_radians()
-    "{300.0 * angle.sin()} {500.0 - 300.0 * angle.cos()}\n"
+    "{reach * angle.sin()} {500.0 - reach * angle.cos()}\n"
   })
 
   "outline {name}\n{ends.join("")}"
