@@ -1,7 +1,6 @@
 # Notes
 
 ## Open questions about the spec
-- **Should a drawing that lies within the wall's fan always be slit straight behind the apex?** It's slit in its widest empty wedge, which keeps a word behind the apex together. But on a roof whose fan is 288°, of two logos at 82° to the left and 138° to the right, the right one goes the long way around, and lands 90° from where it does by itself. A warning names it. Slitting behind the apex would leave the logos where they were drawn, but on a nearly flat roof would narrow a gap between letters that falls there. An option could leave the choice to the user.
 - **What if an outline runs over the wall's top or bottom edge?** The spec only names the apex. Such an outline is rejected by name too, since its points wouldn't be on the wall.
 - **Are the other outlines written when one is rejected?** No: a sign with a letter missing could be made by mistake. Every rejected outline is named, and nothing is written.
 - **What does "encloses" mean for an outline that crosses itself or spirals?** It encloses the apex if it's in the way in every direction from the apex. So a ring that's drawn as one outline is rejected, as is a spiral of a full turn, and a C around the apex isn't, if there's a straight way out, however narrow. A G whose bar hides its opening from the apex is rejected, though the apex is outside its stroke. The other choice is to accept it, with the warning about going more than once around.
@@ -14,6 +13,7 @@
 4. The lettering lands where I placed it, upright and not mirrored, and isn't torn apart.
 5. I get the whole sign or nothing, and my drawing is never overwritten.
 6. `-o` never replaces a file that holds anything but earlier points.
+7. In a drawing that lies within the wall's fan, each outline lands where it does by itself.
 
 ## Other rules
 - Standard output never takes the points into a file of outlines, even one that isn't this run's drawing, since a piped drawing can't be traced to its file. That's any file whose first word, after comments, is `outline`, even if it has mistakes, ends its lines with CR, or is in Latin-1 or in UTF-16 with a byte-order mark. With `> FILE`, though, the shell empties the file before the command starts.
@@ -25,7 +25,8 @@
 - An outline may reach the wall's edge, and pass it by up to 0.000001 for rounding.
 - An outline gets one reason for its rejection: the apex first, then the top, then the base.
 - A drawing may go on around the back of the wall. If it spans more than a full turn, it's written with a warning that it may overlap itself.
-- Lettering behind the apex could be rolled either way around. The sheet is slit in the widest empty wedge about the apex, so that letters stay together. The drawing's origin counts as lettering there, so it divides a wedge in two. If there's no empty wedge, each outline goes around the side that its middle is on, with a warning that the lettering may be torn apart.
-- An outline that goes the long way around the apex is named in a warning, if the drawing would also fit in one turn of the wall with every outline going the short way.
+- An outline's short way around the apex is the side that its middle is on. Straight behind the apex both ways are short, and it goes to a side on which the drawing fits.
+- In judging whether a drawing fits in one turn, each corner is allowed 0.000001 for rounding.
+- In finding the widest empty wedge, the drawing's origin counts as lettering, so it divides a wedge in two. If there's no empty wedge, each outline goes around the side that its middle is on, with a warning that the lettering may be torn apart.
 - A corner that repeats the one before it, or a last corner that repeats the first, is dropped.
 - A name is the rest of its line, can't hold control characters, and is written to the CSV unchanged, apart from quoting. So a spreadsheet may take a name that begins with = for a formula.

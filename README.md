@@ -20,7 +20,9 @@ The drawing's origin lands at `--at-height`, and `--azimuth` degrees around from
 
 The drawing lies on the wall as a sheet of paper would. So a straight baseline doesn't stay level: its ends curve away from the apex.
 
-Lettering far around the apex is rolled the way that keeps it with its neighbors. If a warning says that an outline "goes the long way around" and you didn't mean that, map it in a run of its own.
+If the drawing fits in one turn of the wall with every outline going the short way around the apex, every outline goes that way. So within the wall's fan, each lands where it does by itself. Any other drawing is slit in its widest empty wedge about the apex, which keeps neighbors together.
+
+That has a limit. On a nearly flat roof, a space between letters that falls straight behind the apex is narrowed, by the angle that the fan lacks of a full circle. Putting the drawing's origin at the word avoids it.
 
 ## The outlines
 They come from the named file, or from standard input.

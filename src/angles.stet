@@ -1,8 +1,8 @@
 // Angles about the apex, which go on counting past a whole turn.
-import math { pi, tau }
+import math { tau }
 
 // Angles that differ by less than this may only differ by rounding.
-const hairline = 1e-12
+pub const hairline = 1e-12
 
 // Adds the whole turns to `angle` that bring it nearest to `target`.
 pub fn nearest_turn(angle: F64, target: F64) -> F64 {
@@ -29,16 +29,14 @@ pub fn Span.of(angles: [F64]) -> Span {
   span
 }
 
+pub fn Span.covering(spans: [Span]) -> Span {
+  Span.of(spans.map(span => span.low) + spans.map(span => span.high))
+}
+
 pub fn Span.middle(self) -> F64 { (@low + @high) / 2.0 }
 
-// Whether its middle is more than half a turn from 0. Straight behind, neither way is longer.
-pub fn Span.goes_the_long_way(self) -> Bool { @middle().abs() > pi + hairline }
-
-pub fn Span.by_the_short_way(self) -> Span {
-  if not @goes_the_long_way() { return self }
-  turns = nearest_turn(@middle(), 0.0) - @middle()
-  Span { low: @low + turns, high: @high + turns }
-}
+// Returns the whole turns, as an angle, that bring its middle nearest to `target`.
+pub fn Span.shift_toward(self, target: F64) -> F64 { nearest_turn(@middle(), target) - @middle() }
 
 // Returns the middle of the widest range of angles from 0 to tau that no span covers, on any turn.
 // Returns none if they cover every angle.

@@ -5,6 +5,7 @@ import ./angles { Span, nearest_turn }
 import ./apex { following }
 import ./drawing { Outline }
 import ./screening { Rejection, segment_of }
+import ./slit
 import ./split { Segment, Tolerance }
 import ./wall { Wall }
 
@@ -40,29 +41,29 @@ pub fn Layout.new(wall: Wall, outlines: [Outline]) -> Layout {
     angles: angles.unwrap(outline.corners.map(corner => wall.angle(wall.to_fan(corner.point())))),
   })
 
-  // A flat sheet has to be slit to the apex before it can be rolled. Slitting it where the drawing
-  // is emptiest keeps the letters together, even those that are behind the apex.
-  gap = angles.widest_gap(placed.map(one => Span.of(one.angles)))
-  slit = gap else pi
-  for edit one in placed {
-    middle = Span.of(one.angles).middle()
-    turns = nearest_turn(middle, slit - pi) - middle
-    for edit angle in one.angles { angle += turns }
+  extents = placed.map(one => one.extent(wall))
+  gap = angles.widest_gap(extents.map(extent => extent.span))
+  shifts = slit.shifts(wall, extents, gap else pi)
+  for i, edit one in placed {
+    for edit angle in one.angles { angle += shifts[i] }
   }
 
   Layout { wall, outlines: placed, has_gap: gap is not none }
 }
 
+fn Placed.extent(self, wall: Wall) -> slit.Extent {
+  tip = wall.apex_in_drawing()
+  slit.Extent(@angles, @outline.corners.map(corner => (corner.point() - tip).length()))
+}
+
 // Why a drawing that was accepted may not land as its owner expects.
-pub type Warning = past_a_full_turn | no_gap | long_way(name: Text)
+pub type Warning = past_a_full_turn | no_gap
 
 pub fn Warning.message(self) -> Text {
   match self {
     :past_a_full_turn => "the drawing goes more than once around the wall, and may overlap itself"
     :no_gap =>
       "the drawing has no gap to be slit along, " + "so lettering behind the apex may be torn apart"
-    :long_way(name) => "outline \"{name}\" goes the long way around the apex with its neighbors, "
-      + "and would land elsewhere by itself"
   }
 }
 
@@ -70,26 +71,13 @@ pub fn Layout.warnings(self) -> List<Warning> {
   var warnings = List<Warning>()
   if @goes_past_a_full_turn() { warnings.push(:past_a_full_turn) }
   if not @has_gap { warnings.push(:no_gap) }
-
-  // If the drawing would also fit with every outline going the short way, that may be what's meant.
-  spans = @spans()
-  if fits_in_a_turn(@wall, spans.map(span => span.by_the_short_way())) {
-    for i, placed in @outlines {
-      if spans[i].goes_the_long_way() { warnings.push(:long_way(placed.outline.name)) }
-    }
-  }
-
   warnings
 }
 
-fn Layout.goes_past_a_full_turn(self) -> Bool { not fits_in_a_turn(@wall, @spans()) }
-
-fn Layout.spans(self) -> List<Span> { @outlines.map(placed => Span.of(placed.angles)) }
-
-fn fits_in_a_turn(wall: Wall, spans: [Span]) -> Bool {
-  if spans.is_empty() { return true }
-  whole = Span.of(spans.map(span => span.low) + spans.map(span => span.high))
-  whole.high - whole.low <= wall.fan_angle()
+fn Layout.goes_past_a_full_turn(self) -> Bool {
+  if @outlines.is_empty() { return false }
+  whole = Span.covering(@outlines.map(placed => Span.of(placed.angles)))
+  whole.high - whole.low > @wall.fan_angle()
 }
 
 // Passes each outline's points to `visit` in order, with the first again at the end. They aren't

@@ -60,18 +60,29 @@ test "a letter behind the apex keeps its hole, wherever each begins" {
   expect gap.length() < 1e-9
 }
 
-test "an outline is only said to go the long way if the short way would fit too" {
-  expect on_roof(roof_stroke("A", -85, -79) + roof_stroke("B", 140, 150)).warnings()
-    == [:long_way("B")]
-  expect on_roof(roof_stroke("A", 0, 170) + roof_stroke("B", 190, 250)).warnings().is_empty()
+fn Layout.middles_in_degrees(self) -> List<F64> {
+  @outlines.map(placed => Span.of(placed.angles).middle().to_degrees().round())
+}
+
+test "an outline only goes the long way if the short way wouldn't fit" {
+  short = on_roof(roof_stroke("A", -85, -79) + roof_stroke("B", 140, 150))
+  expect short.middles_in_degrees() == [-82.0, 145.0] and short.warnings().is_empty()
+  long = on_roof(roof_stroke("A", 0, 170) + roof_stroke("B", 190, 250))
+  expect long.middles_in_degrees() == [85.0, 220.0] and long.warnings().is_empty()
 }
 
 test "neither way is the long one for a letter that's straight behind the apex" {
   half_width = each(1..=40)
   way = each(1, -1)
-  expect on_roof(roof_stroke("A", 180 - way * half_width, 180 + way * half_width))
-    .warnings()
-    .is_empty()
+  letter = roof_stroke("A", 180 - way * half_width, 180 + way * half_width)
+  expect on_roof(letter).warnings().is_empty()
+
+  // So it goes, with its hole, to the side on which the drawing fits.
+  side = each(1, -1)
+  hole = roof_stroke("hole", 180 + way, 180 - way)
+  logos = roof_stroke("B", -60 * side, -50 * side) + roof_stroke("C", 130 * side, 140 * side)
+  expect on_roof(letter + hole + logos).middles_in_degrees()
+    == [180, 180, -55, 135].map(degrees => F64(degrees * side))
 }
 
 test "a drawing that's wider than the fan is noticed" {

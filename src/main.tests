@@ -95,16 +95,15 @@ test "a drawing that laps the wall is written, with a warning" with scenarios {
 // The apex is at (0, 500), and the fan reaches 144 degrees to each side of the origin.
 const roof = "--base-radius 400 --top-radius 0 --height 300 --at-height 0 --tolerance 999"
 
-test "a logo that's moved around the wall by the others is named" with scenarios {
+test "a logo isn't moved by one in front and one on the other side" with scenarios {
   front = "outline front\n-50 200\n50 200\n"
   right = "outline right\n250 700\n200 750\n"
   left = "outline left\n-250 650\n-200 750\n"
   with_tool(() => {
-    expect run_command(roof, input: front + right).stderr == ""
+    without_left = run_command(roof, input: front + right)
     run = run_command(roof, input: front + right + left)
-    expect run.exit_code == 0
-    expect run.stderr
-      == "wall-letters: warning: outline \"right\" goes the long way around the apex with its neighbors, and would land elsewhere by itself\n"
+    expect run.exit_code == 0 and run.stderr == "" and without_left.stderr == ""
+    expect rows_of("right", run) == rows_of("right", without_left)
   })
 }
 
@@ -125,6 +124,41 @@ test "one logo doesn't move another" with scenarios {
   })
 }
 
+test "a word behind the apex stays together if the short way wouldn't fit" with scenarios {
+  input = "outline A\n-40 700\n-20 700\noutline B\n10 700\n30 700\n"
+  stdout = """
+    outline,x,y,z,distance,flat_x,flat_y
+    A,-140.063960,83.702372,177.623532,0.000000,-40.000000,700.000000
+    A,-126.949049,98.691129,179.401493,20.000000,-20.000000,700.000000
+    A,-140.063960,83.702372,177.623532,40.000000,-40.000000,700.000000
+    B,-105.988198,120.127024,179.850094,0.000000,10.000000,700.000000
+    B,-91.258098,133.596256,178.657510,20.000000,30.000000,700.000000
+    B,-105.988198,120.127024,179.850094,40.000000,10.000000,700.000000
+
+    """
+  with_tool(() => {
+    expect run_command("{roof} --tolerance 50", input: input) == CommandResult { stdout }
+  })
+}
+
+test "on a nearly flat roof, a space straight behind the apex is narrowed" with scenarios {
+  flat_roof = "--base-radius 240 --top-radius 0 --height 70 --at-height 0"
+  input = "outline A\n-60 450\n-40 450\noutline B\n30 450\n50 450\n"
+  stdout = """
+    outline,x,y,z,distance,flat_x,flat_y
+    A,-197.471971,-34.446782,11.534284,0.000000,-60.000000,450.000000
+    A,-195.256004,-14.616875,12.890981,20.000000,-40.000000,450.000000
+    A,-197.471971,-34.446782,11.534284,40.000000,-60.000000,450.000000
+    B,-194.091165,4.696758,13.373504,0.000000,30.000000,450.000000
+    B,-196.382475,24.534131,12.276521,20.000000,50.000000,450.000000
+    B,-194.091165,4.696758,13.373504,40.000000,30.000000,450.000000
+
+    """
+  with_tool(() => {
+    expect run_command("{flat_roof} --tolerance 50", input: input) == CommandResult { stdout }
+  })
+}
+
 fn rows_of(name: Str, run: CommandResult) -> List<Text> {
   run.stdout.lines().filter(row => row.starts_with("{name},")).map(row => "{row}")
 }
@@ -139,7 +173,7 @@ fn expect_each_lands_as_by_itself(outlines: [Text]) {
     expect rows_of("{i}", together) == rows_of("{i}", run_command(roof, input: outline))
   }
 
-  expect not together.stderr.contains("outline")
+  expect not together.stderr.contains("outline")  // No warning names one.
 }
 
 test "within the fan, an outline lands where it does by itself" (logos: Logos) with scenarios {

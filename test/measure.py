@@ -126,15 +126,20 @@ def words_around_the_apex():
                     rng.uniform(-360, 360), rng.uniform(-360, 360), rng.random() < 0.5)
 
         # The word begins on either side of the origin, and may end up to 350 degrees past it. More
-        # is left empty beyond its end than anywhere else, so there's just one way to roll it.
+        # is left empty beyond its end than anywhere else, so that's where it's slit.
         start = rng.uniform(-170, 160)
         end = rng.uniform(start + 20, min(350 + start, 350 - max(start, 0)))
         count = math.ceil((end - start) / 15)
         pitch = math.radians(end - start) / count
         way = rng.choice([1, -1])
+        middles = [way * (math.radians(start) + pitch * (i + 0.5)) for i in range(count)]
+
+        # Each letter goes the short way, though, if the word then fits in one turn of the wall.
+        short_way = [math.remainder(middle, math.tau) for middle in middles]
+        if max(short_way) - min(short_way) + 0.9 * pitch <= math.tau * math.sin(site.cone()[1]):
+            middles = short_way
         outlines = []
-        for i in range(count):
-            middle = way * (math.radians(start) + pitch * (i + 0.5))
+        for middle in middles:
             outlines += [box(site, middle, 0.45 * pitch, 0.3), box(site, middle, 0.2 * pitch, 0.1)]
         for outline in outlines:
             first = rng.randrange(4)
