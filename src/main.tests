@@ -190,6 +190,17 @@ test "that holds right up to the fan's edges, however the corners round" with sc
 const torn = "wall-letters: warning: the drawing has no gap to be slit along, "
   + "so lettering behind the apex may be torn apart"
 
+const ring = "outline a\n-200 400\n200 400\noutline b\n200 400\n0 700\noutline c\n0 700\n-200 400\n"
+
+test "strokes that join in a ring are refused" with scenarios {
+  with_tool(() => {
+    run = run_command("{roof} --tolerance 50", input: ring)
+    expect run.exit_code == 1 and run.stdout == "" and run.stderr.contains("gap")
+    expect run_command("{roof} -o old", input: ring) == run and read_file("old") == old_points
+    expect run_command("{roof} -o new", input: ring) == run and read_file("new") is none
+  })
+}
+
 test "a letter isn't parted from its hole without a warning" with scenarios {
   rows =
     roof_stroke("front", -70, 70) + roof_stroke("right", 60, 175) + roof_stroke("left", -175, -60)
