@@ -109,7 +109,11 @@ pub spec fn clear_of_apex(corners: [Offset]) -> Bool {
 
 // Some ray from the apex meets no point of the outline.
 pub spec fn has_way_out(corners: [Offset]) -> Bool {
-  any ray: Direction { ray.is_proper() and clear_so_far(corners, corners.size, ray) }
+  any ray: Direction { ray.is_proper() and is_way_out(corners, ray) }
+}
+
+pub spec fn is_way_out(corners: [Offset], ray: Direction) -> Bool {
+  clear_so_far(corners, corners.size, ray)
 }
 
 // The ray meets none of the first `count` segments.

@@ -24,7 +24,10 @@ pub data Point {
 }
 
 pub fn Layout.new(wall: Wall, outlines: [Outline]) -> Layout {
-  claim succeeds == every outline in outlines { screening.is_acceptable(wall, outline) }
+  claim (fails Rejected) == not every outline in outlines { screening.is_acceptable(wall, outline) }
+
+  // A drawing with no gap would be torn wherever it was slit. Any gap will do, however narrow.
+  claim succeeds == (not (fails Rejected) and screening.leaves_a_gap(wall, outlines))
 
   // No outline is left out or changed.
   claim if succeeds {

@@ -1,5 +1,6 @@
 import vectors { vec2 }
-import ./sites { Site, outline_text, roof_stroke }
+import ./drawing { Corner }
+import ./sites { Site, WholeDegrees, outline_text, roof_stroke }
 import ./wall { Cone, Placement }
 
 // Its fan is 288 degrees wide. The origin is on the rim, and the apex is at (0, 500).
@@ -111,6 +112,65 @@ test "the points of any outline add up to its flat length" (site: Site, points: 
   expect -1e-6 <= shortfall <= 2e-3 * F64(traced.size)
   expect traced[traced.size - 1].distance.is_near(flat_length, 1e-6)
   expect traced.all(point => -1e-6 <= point.position.z <= site.shape.height + 1e-6)
+}
+
+type Digits = Int where 1 <= it <= 11
+
+// How the last stroke of a chain around the apex lies to its first.
+table Closing | overshoot: Int {
+  just_open   | -1
+  in_line     | 0
+  just_past   | 1
+}
+
+// Its first and last strokes point at the apex. With 7 digits or more, the angle between them is
+// too small to be told from rounding.
+fn chain_around(wall: Wall, digits: Digits, closing: Closing) -> List<Outline> {
+  far = 2 * (10).pow(digits)
+  end = far + closing.overshoot
+  tip = [wall.apex_in_drawing().x, wall.apex_in_drawing().y].map(
+    x => (x * 1e6).round().to_int() else panic("the apex is in range")
+  )
+  corners = [
+    (2 * far, 2 * far - 2),
+    (far, far - 1),
+    (-far, far),
+    (-far, -far),
+    (far, -far),
+    (end, end - 1),
+    (2 * end, 2 * end - 2),
+  ].map(((x, y)) => Corner { x: tip[0] + x, y: tip[1] + y })
+  List.filled_by(6, i => Outline { name: "{i}", corners: [corners[i], corners[i + 1]] })
+}
+
+test "a chain of strokes is slit at its opening however narrow, and refused if it has none" (
+  rotation: WholeDegrees,
+  widens: Bool,
+  digits: Digits,
+  closing: Closing,
+  first: u8,
+) {
+  (base_radius, top_radius) = if widens { (0.0, 8e5) } else { (8e5, 0.0) }
+  huge = Wall(
+    Cone { base_radius, top_radius, height: 6e5 },
+    Placement { height: 3e5, rotation: F64(rotation) },
+  )
+  var strokes = chain_around(huge, digits, closing)
+  strokes.swap(0, first % 6)
+  layout = Layout(huge, strokes) catch _ {
+    expect closing is not :just_open
+    return
+  }
+
+  expect closing is :just_open
+  for i in 1..6 {
+    gap = layout.points("{i - 1}", 1e6)[1].position - layout.points("{i}", 1e6)[0].position
+    expect gap.length() < 1e-7
+  }
+
+  // What's drawn at the origin still lands there.
+  whole = Span.covering(layout.outlines.map(placed => Span.of(placed.angles)))
+  expect whole.middle().abs() <= pi + 1e-9
 }
 
 // Signs that go around the apex. Their angles are in quarters of a degree.

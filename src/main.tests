@@ -187,27 +187,26 @@ test "that holds right up to the fan's edges, however the corners round" with sc
   with_tool(() => expect_each_lands_as_by_itself(outlines))
 }
 
-const torn = "wall-letters: warning: the drawing has no gap to be slit along, "
-  + "so lettering behind the apex may be torn apart"
+const no_gap =
+  "the drawing leaves no gap around the apex, so it would be torn; try mapping it in parts"
 
 const ring = "outline a\n-200 400\n200 400\noutline b\n200 400\n0 700\noutline c\n0 700\n-200 400\n"
 
 test "strokes that join in a ring are refused" with scenarios {
   with_tool(() => {
     run = run_command("{roof} --tolerance 50", input: ring)
-    expect run.exit_code == 1 and run.stdout == "" and run.stderr.contains("gap")
+    expect run == refusal(1, no_gap)
     expect run_command("{roof} -o old", input: ring) == run and read_file("old") == old_points
     expect run_command("{roof} -o new", input: ring) == run and read_file("new") is none
   })
 }
 
-test "a letter isn't parted from its hole without a warning" with scenarios {
+test "staggered rows that would part a letter from its hole are refused" with scenarios {
   rows =
     roof_stroke("front", -70, 70) + roof_stroke("right", 60, 175) + roof_stroke("left", -175, -60)
   letter = roof_stroke("letter", 168, 190) + roof_stroke("hole", 182, 186)
   with_tool(() => {
-    run = run_command(roof, input: rows + letter)
-    expect run.exit_code == 0 and run.stderr.lines().has(torn)
+    expect run_command(roof, input: rows + letter) == refusal(1, no_gap)
   })
 }
 
@@ -219,7 +218,7 @@ fn position_in(row: Str) -> Vec3<F64> {
 type Sweep = Int where 1 <= it <= 170
 type Sweeps = List<Sweep> where 2 <= it.size <= 12
 
-test "outlines that meet in the drawing meet on the wall, or else there's a warning" (
+test "outlines that meet in the drawing meet on the wall, or nothing is written" (
   start: OnFan,
   sweeps: Sweeps,
 ) with scenarios {
@@ -229,9 +228,12 @@ test "outlines that meet in the drawing meet on the wall, or else there's a warn
   outlines = List.filled_by(ends.size - 1, i => roof_stroke("{i}", ends[i], ends[i + 1]))
   with_tool(() => {
     run = run_command(roof, input: outlines.join(""))
-    is_ring = ends.last() == start + 360
-    expect run.stderr.lines().has(torn) == is_ring
-    if is_ring { return }
+    if ends.last() == start + 360 {
+      expect run == refusal(1, no_gap)
+      return
+    }
+
+    expect run.exit_code == 0
     for i in 1..outlines.size {
       gap = position_in(rows_of("{i - 1}", run)[1]) - position_in(rows_of("{i}", run)[0])
       expect gap.length() < 2e-6

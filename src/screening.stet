@@ -1,5 +1,6 @@
 // Which outlines can't go on the wall, and why.
 import ./apex { Component, Offset, following, max_offset }
+import ./bearings { Direction }
 import ./drawing { Corner, Outline, millionths }
 import ./split { Segment }
 import ./wall { Wall }
@@ -137,6 +138,13 @@ pub fn Rejection.message(self) -> Text {
 // The outline keeps clear of the apex, and its extreme points are within the edges.
 pub spec fn is_acceptable(wall: Wall, outline: Outline) -> Bool {
   is_free_of_apex(wall, outline) and is_below_top(wall, outline) and is_above_base(wall, outline)
+}
+
+// Some ray from the apex meets no point of any outline.
+pub spec fn leaves_a_gap(wall: Wall, outlines: [Outline]) -> Bool {
+  any ray: Direction {
+    ray.is_proper() and every outline in outlines { apex.is_way_out(offsets(wall, outline), ray) }
+  }
 }
 
 spec fn is_at_fault(wall: Wall, outline: Outline, objection: Objection) -> Bool {
