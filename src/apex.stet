@@ -1,6 +1,6 @@
 // Whether an outline keeps clear of the apex. It's decided only by tests on whole numbers, which
 // don't round.
-import ./bearings { Bearing, Direction, is_open, place, side }
+import ./bearings { Bearing, Direction, Sweep, is_open, place, side }
 
 pub const max_offset = 2_000_000_000_000_000_000
 
@@ -47,11 +47,23 @@ pub fn following(i: Size, count: Size) -> Size {
   if i + 1 < count { i + 1 } else { 0 }
 }
 
-// Follows the outline with a pointer from the apex, and asks whether that sweeps a whole turn.
 fn encloses(corners: [Offset]) -> Bool {
   require corners.size > 0
   proved require clear_of_apex(corners)
   claim result == not has_way_out(corners)
+
+  swept = sweep(corners)
+  bearings.spans_a_turn(swept.low, swept.high)
+}
+
+// Follows the outline with a pointer from the apex.
+pub fn sweep(corners: [Offset]) -> Sweep {
+  require corners.size > 0
+  proved require clear_of_apex(corners)
+  claim result.is_proper()
+  claim every ray: Direction {
+    if ray.is_proper() { result.misses(ray) == is_way_out(corners, ray) }
+  }
 
   var bearing = Bearing { turns: 0, toward: corners[0] }, low = bearing, high = bearing
   proof ends_are_not_opposite(corners[0], corners[following(0, corners.size)])
@@ -74,7 +86,7 @@ fn encloses(corners: [Offset]) -> Bool {
     if high.is_before(bearing) { high = bearing }
   }
 
-  bearings.spans_a_turn(low, high)
+  Sweep { low, high }
 }
 
 fn touches(a: Offset, b: Offset) -> Bool {

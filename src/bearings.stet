@@ -4,6 +4,15 @@ import ./apex { Offset, cross }
 // The direction of `toward`, after this many whole turns counterclockwise from the x axis.
 pub data Bearing { turns: Int, toward: Offset }
 
+// The bearings through which a pointer from the apex moves as it follows an outline.
+pub data Sweep { low: Bearing, high: Bearing }
+
+pub fn Bearing.turned(self, turns: Int) -> Bearing { Bearing { ..self, turns: @turns + turns } }
+
+pub fn Sweep.turned(self, turns: Int) -> Sweep {
+  Sweep { low: @low.turned(turns), high: @high.turned(turns) }
+}
+
 pub fn Bearing.is_before(self, other: Bearing) -> Bool {
   proved require @is_proper() and other.is_proper()
   claim every ray: Direction {
@@ -46,7 +55,7 @@ pub fn spans_a_turn(low: Bearing, high: Bearing) -> Bool {
   spec end = Direction.of(high.toward)
   spec gap = just_after(end, start)
   prove gap.is_proper() and place(low, gap) <= place(high, gap)
-  is_short = high.is_before(Bearing { turns: low.turns + 1, toward: low.toward })
+  is_short = high.is_before(low.turned(1))
 
   // Short of a whole turn, a ray just past the high end is open.
   prove if is_short { is_open(low, high, gap) }
@@ -54,7 +63,7 @@ pub fn spans_a_turn(low: Bearing, high: Bearing) -> Bool {
 }
 
 // Whether `a` comes first on the way around from the x axis.
-fn precedes(a: Offset, b: Offset) -> Bool {
+pub fn precedes(a: Offset, b: Offset) -> Bool {
   claim result == (order(Direction.of(a), Direction.of(b)) < 0)
 
   if is_in_second_half(a) != is_in_second_half(b) { is_in_second_half(b) } else { cross(a, b) > 0 }
@@ -72,6 +81,14 @@ pub spec fn Direction.of(offset: Offset) -> Direction { Direction { x: offset.x,
 pub spec fn Direction.is_proper(self) -> Bool { @x != 0 or @y != 0 }
 
 pub spec fn Bearing.is_proper(self) -> Bool { Direction.of(@toward).is_proper() }
+
+pub spec fn Sweep.is_proper(self) -> Bool {
+  @low.is_proper() and @high.is_proper() and every ray: Direction {
+    if ray.is_proper() { place(@low, ray) <= place(@high, ray) }
+  }
+}
+
+pub spec fn Sweep.misses(self, ray: Direction) -> Bool { is_open(@low, @high, ray) }
 
 // This is positive if `b` is to the left of `a`.
 pub spec fn side(a: Direction, b: Direction) -> Int { a.x * b.y - a.y * b.x }
@@ -122,6 +139,17 @@ spec fn just_after(a: Direction, b: Direction) -> Direction {
   } else {
     Direction { x: -a.y, y: a.x }
   }
+}
+
+// Returns a ray that a pointer passes between the two, and that's on neither.
+pub spec fn ray_between(from: Bearing, to: Bearing) -> Direction {
+  claim if from.is_proper() and to.is_proper() and from.is_before(to) {
+    result.is_proper()
+      and place(from, result) + 2 <= place(to, result)
+      and place(to, result) % 2 != 0
+  }
+
+  just_after(Direction.of(from.toward), Direction.of(to.toward))
 }
 
 pub proof fn order_is_transitive(a: Direction, b: Direction, c: Direction) {
