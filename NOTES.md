@@ -1,10 +1,7 @@
 # Notes
 
 ## Open questions about the spec
-- **What if an outline runs over the wall's top or bottom edge?** The spec only names the apex. Such an outline is rejected by name too, since its points wouldn't be on the wall.
-- **Are the other outlines written when one is rejected?** No: a sign with a letter missing could be made by mistake. Every rejected outline is named, and nothing is written.
-- **What does "encloses" mean for an outline that crosses itself or spirals?** It encloses the apex if it's in the way in every direction from the apex. So a ring that's drawn as one outline is rejected, as is a spiral of a full turn, and a C around the apex isn't, if there's a straight way out, however narrow. A G whose bar hides its opening from the apex is rejected, though the apex is outside its stroke. The other choice is to accept it, with the warning about going more than once around.
-- **Where should a drawing be slit if it leaves no empty wedge about the apex,** as with staggered rows of text all the way around? It can't be rolled without parting some neighbors, so rule 4 can't be kept in full. It's written with each outline whole, and a warning that it may be torn apart: a letter right behind the apex can be parted from its hole. Refusing such a drawing is the other choice.
+None.
 
 ## Rules that must always hold
 1. Every point is on the wall, and a length measured along the wall is the same as in my drawing.
@@ -14,6 +11,7 @@
 5. I get the whole sign or nothing, and my drawing is never overwritten.
 6. `-o` never replaces a file that holds anything but earlier points.
 7. In a drawing that lies within the wall's fan, each outline lands where it does by itself.
+8. Outlines that meet in the drawing meet on the wall, or nothing is written.
 
 ## Other rules
 - Standard output never takes the points into a file of outlines, even one that isn't this run's drawing, since a piped drawing can't be traced to its file. That's any file whose first word, after comments, is `outline`, even if it has mistakes, ends its lines with CR, or is in Latin-1 or in UTF-16 with a byte-order mark. With `> FILE`, though, the shell empties the file before the command starts.
@@ -22,11 +20,13 @@
 - A refusal to overwrite comes before any rejection of the drawing, so the command exits with 2 if both apply.
 - A file after `-o` that the user may not read isn't replaced, since it could be a drawing. The command exits with 3.
 - A cylinder has no apex and is refused, as is any wall whose radii differ by less than a millionth of its height.
+- An outline encloses the apex if it's in the way in every direction from the apex. So a spiral of a full turn is rejected, as is a G whose bar hides its opening. A C isn't, if there's a straight way out, however narrow.
 - An outline may reach the wall's edge, and pass it by up to 0.000001 for rounding.
 - An outline gets one reason for its rejection: the apex first, then the top, then the base.
 - A drawing may go on around the back of the wall. If it spans more than a full turn, it's written with a warning that it may overlap itself.
 - An outline's short way around the apex is the side that its middle is on. Straight behind the apex both ways are short, and it goes to a side on which the drawing fits.
 - In judging whether a drawing fits in one turn, each corner is allowed 0.000001 for rounding.
-- In finding the widest empty wedge, the drawing's origin counts as lettering, so it divides a wedge in two. If there's no empty wedge, each outline goes around the side that its middle is on, with a warning that the lettering may be torn apart.
+- In finding the widest empty wedge, the drawing's origin counts as lettering, so it divides a wedge in two. If every wedge is too narrow to measure, any one of them is slit.
+- A drawing with no empty wedge is refused even if its outlines don't meet, as with staggered rows all the way around. A wedge of any width is enough.
 - A corner that repeats the one before it, or a last corner that repeats the first, is dropped.
 - A name is the rest of its line, can't hold control characters, and is written to the CSV unchanged, apart from quoting. So a spreadsheet may take a name that begins with = for a formula.

@@ -43,14 +43,14 @@ Each outline has a name of its own and at least two corners, and is closed for y
 ## The points
 They go to standard output, or to the file after `-o`. Each outline's rows are in order, include every corner, and end at its first point again. `distance` is measured along the outline on the wall, and `flat_x` and `flat_y` are the same point in the drawing.
 
-An outline that touches, crosses or encloses the apex, or runs past the wall's top or base, is rejected by name, and then nothing is written.
+An outline that touches, crosses or encloses the apex, or runs past the wall's top or base, is rejected by name, and then nothing is written. A drawing is also refused if its outlines together leave no empty wedge about the apex, since any slit would tear it. Map such a drawing in parts.
 
 `-o` replaces an existing file only if it's empty or holds earlier points. That is, its first line is exactly the header, which may have a UTF-8 byte-order mark before it and CR LF after it. Any other file is left as it was. The command also refuses to send standard output into a file of outlines.
 
 | Exit code | Meaning |
 |-|-|
 | 0 | The points were written. |
-| 1 | Outlines were rejected. |
+| 1 | Outlines were rejected, or the drawing leaves no gap around the apex. |
 | 2 | An option or the file of outlines is wrong, or the points would overwrite a file that has to be kept. |
 | 3 | The points couldn't be written. |
 
@@ -61,7 +61,7 @@ A flat line that passes the apex at a distance d becomes a curve whose curvature
 Each item says what's proved, for every input, and then where the proof stops.
 
 - **The apex.** An outline is said to touch the apex exactly when some point of it, corner or not, is within 0.000002 of the apex in both x and y. Otherwise it's said to enclose the apex exactly when every straight way out from the apex meets it. Working out where the apex is in the drawing is only tested.
-- **Acceptance.** A drawing is accepted exactly when no outline touches or encloses the apex, and each segment's start and nearest point to the apex are at most 0.000001 past the top and the base. Each outline that's at fault is named, no other is, and the reason is the first that applies. Placing a segment on the unrolled wall, finding its nearest point, measuring how far a point is past an edge, and the message's words and distance are only tested.
+- **Acceptance.** A drawing is accepted exactly when no outline touches the apex, some straight way out from the apex misses every outline, and each segment's start and nearest point to the apex are at most 0.000001 past the top and the base. Each outline that's at fault is named, no other is, and the reason is the first that applies. Placing a segment on the unrolled wall, finding its nearest point, measuring how far a point is past an edge, and the message's words and distance are only tested.
 - **The tolerance.** Choosing where a piece ends always finishes and moves forward. For every piece, L/2 or else kL²/8 is at least 0.0000016 under the tolerance, where k is the curvature at any point of it, and however the floats round. That leaves out points within 0.000001 of the apex, which are already rejected. That those formulas bound the true curve's chord error is only tested, as is measuring each segment's length and distance from the apex, and the wall's angle.
 - **The points.** Each accepted outline is traced once, in order, with your tolerance. Its points start at its first corner, go from one end of such a piece to the other without cutting a corner, and end at the first corner again. A row is made for each point, in that order, and for nothing else. Where a point lands on the wall, and the row's text and its way to the output, are only tested.
 - **Writing.** No points are written unless the whole drawing was accepted, and their destination was first looked at and passed. An ordinary file after `-o` passes exactly when it's empty or its first line is the header. If looking fails, nothing is written, except to a standard output that this user is denied a look at. The command changes files in no other way. Recognizing a file of outlines behind standard output is only tested, as is that names such as /dev/stdout don't replace a file. Another program could still change the file after the look.
@@ -69,6 +69,6 @@ Each item says what's proved, for every input, and then where the proof stops.
 Checked on every run: that no two corners in a row are the same, and that the wall's and each segment's measurements are in the ranges that the proofs assume. The proofs don't rule out a panic.
 
 Also only tested:
-- That points are on the wall where they were placed, with true lengths, not mirrored and not torn apart. Generated outlines and whole signs, in front of, beside and behind the apex, are compared with plain models, both inside the program and from its printed points. The chord errors are measured in both places too.
-- Reading the options and the outlines, the exit codes, and the warnings.
+- That points are on the wall where they were placed, with true lengths, not mirrored and not torn apart. That includes where the drawing is slit, and so which way around each outline goes. Generated outlines and whole signs, in front of, beside and behind the apex, are compared with plain models, both inside the program and from its printed points. The chord errors are measured in both places too.
+- Reading the options and the outlines, the exit codes, and the warning.
 - That `-o` saves all or nothing. Standard output can't be taken back, so after a failure there, only the exit code tells you that the sign isn't whole.

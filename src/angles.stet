@@ -35,12 +35,14 @@ pub fn Span.covering(spans: [Span]) -> Span {
 
 pub fn Span.middle(self) -> F64 { (@low + @high) / 2.0 }
 
+pub fn Span.shifted(self, by: F64) -> Span { Span { low: @low + by, high: @high + by } }
+
 // Returns the whole turns, as an angle, that bring its middle nearest to `target`.
 pub fn Span.shift_toward(self, target: F64) -> F64 { nearest_turn(@middle(), target) - @middle() }
 
 // Returns the middle of the widest range of angles from 0 to tau that no span covers, on any turn.
-// Returns none if they cover every angle.
-pub fn widest_gap(spans: [Span]) -> F64? {
+// Returns none unless it's wider than `blur`, the most that rounding may have opened.
+pub fn widest_gap(spans: [Span], blur: F64 = hairline) -> F64? {
   var first_turn = spans.map(span => {
     low = span.low.floor_mod(tau)
     Span { low, high: low + (span.high - span.low) }
@@ -59,7 +61,7 @@ pub fn widest_gap(spans: [Span]) -> F64? {
     covered = max(covered, span.high)
   }
 
-  if widest.high - widest.low > hairline { widest.middle() } else { none }
+  if widest.high - widest.low > blur { widest.middle() } else { none }
 }
 
 test "the widest gap is found among spans that are unsorted, nested or across 0" {

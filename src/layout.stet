@@ -1,5 +1,4 @@
 // A whole drawing, placed on the wall.
-import math { pi }
 import vectors { Vec2, Vec3 }
 import ./angles { Span, nearest_turn }
 import ./apex { following }
@@ -10,12 +9,15 @@ import ./split { Segment, Tolerance }
 import ./wall { Wall }
 
 // Only `Layout.new` can make one, so no rejected outline is ever traced.
-pub type Layout { wall: Wall, outlines: List<Placed>, has_gap: Bool }
+pub type Layout { wall: Wall, outlines: List<Placed> }
 
 // An outline, with the angle about the apex of each corner.
 data Placed { outline: Outline, angles: List<F64> } where angles.size == outline.corners.size
 
 pub data Rejected { rejections: List<Rejection> }
+
+// The outlines together leave no empty wedge about the apex.
+pub data NoGap {}
 
 pub data Point {
   flat: Vec2<F64>,
@@ -38,46 +40,23 @@ pub fn Layout.new(wall: Wall, outlines: [Outline]) -> Layout {
 
   rejections = screening.rejections(wall, outlines)
   if not rejections.is_empty() { fail Rejected { rejections } }
+  gap_end = screening.find_gap(wall, outlines) else fail NoGap {}
 
   var placed = outlines.map(outline => Placed {
     outline,
     angles: angles.unwrap(outline.corners.map(corner => wall.angle(wall.to_fan(corner.point())))),
   })
 
-  extents = placed.map(one => one.extent(wall))
-  gap = angles.widest_gap(extents.map(extent => extent.span))
-  shifts = slit.shifts(wall, extents, gap else pi)
+  extents = placed.map(one => slit.Extent(one.angles, screening.offsets(wall, one.outline)))
+  shifts = slit.shifts(wall, extents, gap_end)
   for i, edit one in placed {
     for edit angle in one.angles { angle += shifts[i] }
   }
 
-  Layout { wall, outlines: placed, has_gap: gap is not none }
+  Layout { wall, outlines: placed }
 }
 
-fn Placed.extent(self, wall: Wall) -> slit.Extent {
-  tip = wall.apex_in_drawing()
-  slit.Extent(@angles, @outline.corners.map(corner => (corner.point() - tip).length()))
-}
-
-// Why a drawing that was accepted may not land as its owner expects.
-pub type Warning = past_a_full_turn | no_gap
-
-pub fn Warning.message(self) -> Text {
-  match self {
-    :past_a_full_turn => "the drawing goes more than once around the wall, and may overlap itself"
-    :no_gap =>
-      "the drawing has no gap to be slit along, " + "so lettering behind the apex may be torn apart"
-  }
-}
-
-pub fn Layout.warnings(self) -> List<Warning> {
-  var warnings = List<Warning>()
-  if @goes_past_a_full_turn() { warnings.push(:past_a_full_turn) }
-  if not @has_gap { warnings.push(:no_gap) }
-  warnings
-}
-
-fn Layout.goes_past_a_full_turn(self) -> Bool {
+pub fn Layout.goes_past_a_full_turn(self) -> Bool {
   if @outlines.is_empty() { return false }
   whole = Span.covering(@outlines.map(placed => Span.of(placed.angles)))
   whole.high - whole.low > @wall.fan_angle()

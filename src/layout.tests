@@ -1,3 +1,4 @@
+import math { pi }
 import vectors { vec2 }
 import ./drawing { Corner }
 import ./sites { Site, WholeDegrees, outline_text, roof_stroke }
@@ -67,16 +68,16 @@ fn Layout.middles_in_degrees(self) -> List<F64> {
 
 test "an outline only goes the long way if the short way wouldn't fit" {
   short = on_roof(roof_stroke("A", -85, -79) + roof_stroke("B", 140, 150))
-  expect short.middles_in_degrees() == [-82.0, 145.0] and short.warnings().is_empty()
+  expect short.middles_in_degrees() == [-82.0, 145.0] and not short.goes_past_a_full_turn()
   long = on_roof(roof_stroke("A", 0, 170) + roof_stroke("B", 190, 250))
-  expect long.middles_in_degrees() == [85.0, 220.0] and long.warnings().is_empty()
+  expect long.middles_in_degrees() == [85.0, 220.0] and not long.goes_past_a_full_turn()
 }
 
 test "neither way is the long one for a letter that's straight behind the apex" {
   half_width = each(1..=40)
   way = each(1, -1)
   letter = roof_stroke("A", 180 - way * half_width, 180 + way * half_width)
-  expect on_roof(letter).warnings().is_empty()
+  expect not on_roof(letter).goes_past_a_full_turn()
 
   // So it goes, with its hole, to the side on which the drawing fits.
   side = each(1, -1)
@@ -157,7 +158,7 @@ test "a chain of strokes is slit at its opening however narrow, and refused if i
   )
   var strokes = chain_around(huge, digits, closing)
   strokes.swap(0, first % 6)
-  layout = Layout(huge, strokes) catch _ {
+  layout = Layout(huge, strokes) catch NoGap(_) {
     expect closing is not :just_open
     return
   }
@@ -239,11 +240,9 @@ fn ways_to_roll(site: Site, sign: [Letter]) -> List<List<Int>> {
   short_way = sign.map(
     letter => letter.start() - if 2 * letter.start() + letter.sweep() > turn { turn } else { 0 }
   )
-  wedges = widest_wedges(sign)
-  if wedges.is_empty() or fits_in_one_turn(site, sign, short_way) { return [short_way] }
-  wedges.map(
-    slit => sign.map(letter => letter.start() - if letter.start() > slit { turn } else { 0 })
-  )
+  if fits_in_one_turn(site, sign, short_way) { return [short_way] }
+  widest_wedges(sign)
+    .map(slit => sign.map(letter => letter.start() - if letter.start() > slit { turn } else { 0 }))
 }
 
 fn Layout.is_rolled_as(self, site: Site, sign: [Letter], starts: [Int]) -> Bool {
@@ -266,7 +265,11 @@ test "letters in front of, beside and behind the apex land together, as a plain 
   // This one's apex is further off than a drawing can reach.
   if site.shape is :nearly_cylinder { return }
   file = List.filled_by(sign.size, i => outline_text("{i}", sign[i].corners(site))).join("")
+  if widest_wedges(sign).is_empty() {
+    expect Layout(site.wall(), drawing.parse(file)) fails NoGap {}
+    return
+  }
+
   layout = Layout(site.wall(), drawing.parse(file))
   expect ways_to_roll(site, sign).any(starts => layout.is_rolled_as(site, sign, starts))
-  expect layout.warnings().has(:no_gap) == widest_wedges(sign).is_empty()
 }

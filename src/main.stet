@@ -9,7 +9,7 @@ import ./recognition
 import ./split { Tolerance }
 import ./wall { Cone, Degrees, Distance, Height, Placement, Wall }
 
-// Nothing is written unless every outline was accepted.
+// Nothing is written unless the whole drawing was accepted.
 claim before io.save_or_print(_, _) { Layout.new returned _ }
 
 // Nor is it written to a place that wasn't first found to hold nothing that must be kept.
@@ -154,7 +154,11 @@ fn run(options: Options) {
   }
 
   placed = Layout(placed_wall, outlines)
-  for warning in placed.warnings() { print_message("warning: {warning.message()}") }
+  if placed.goes_past_a_full_turn() {
+    print_message(
+      "warning: the drawing goes more than once around the wall, and may overlap itself"
+    )
+  }
 
   io.save_or_print(destination, add => points_file.write(placed, options.tolerance, add)) catch e {
     fail Failure.write_failed("couldn't write the points: {e}")
@@ -169,6 +173,12 @@ fn main() -> u8 {
     match e {
       layout.Rejected(rejected) => {
         for rejection in rejected.rejections { print_message(rejection.message()) }
+        return 1
+      }
+      layout.NoGap(_) => {
+        print_message(
+          "the drawing leaves no gap around the apex, so it would be torn; try mapping it in parts"
+        )
         return 1
       }
       Failure(:bad_input(message)) => {

@@ -80,6 +80,9 @@ test "every rejected outline is named, and nothing is written" with scenarios {
   })
 }
 
+const laps_the_wall =
+  "wall-letters: warning: the drawing goes more than once around the wall, and may overlap itself\n"
+
 test "a drawing that laps the wall is written, with a warning" with scenarios {
   with_tool(() => {
     run = run_command(
@@ -87,8 +90,7 @@ test "a drawing that laps the wall is written, with a warning" with scenarios {
       input: "outline A\n0 0\n300 0",
     )
     expect run.exit_code == 0 and run.stdout.lines().size > 20
-    expect run.stderr
-      == "wall-letters: warning: the drawing goes more than once around the wall, and may overlap itself\n"
+    expect run.stderr == laps_the_wall
   })
 }
 
@@ -198,6 +200,25 @@ test "strokes that join in a ring are refused" with scenarios {
     expect run == refusal(1, no_gap)
     expect run_command("{roof} -o old", input: ring) == run and read_file("old") == old_points
     expect run_command("{roof} -o new", input: ring) == run and read_file("new") is none
+  })
+}
+
+test "if an outline is rejected, nothing is said of a gap" with scenarios {
+  with_tool(() => {
+    expect run_command(roof, input: "{ring}outline low\n0 0\n0 -10\n")
+      == refusal(1, "outline \"low\" runs 10 past the base of the wall")
+  })
+}
+
+test "one outline is accepted however narrow its opening" with scenarios {
+  huge = "--base-radius 800000 --top-radius 0 --height 600000 --at-height 600000 --tolerance 1e6"
+  back = ["-300000 300000", "-300000 -300000", "300000 -300000"]
+  input = "outline C\n300000 299999.999999\n{back.join("\n")}\n"
+    + "299999.999999 299999.999998\n{back.reversed().join("\n")}"
+  with_tool(() => {
+    run = run_command(huge, input: input)
+    expect run.exit_code == 0 and rows_of("C", run).size == 9
+    expect run.stderr == laps_the_wall
   })
 }
 

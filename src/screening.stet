@@ -2,6 +2,7 @@
 import ./apex { Component, Offset, following, max_offset }
 import ./bearings { Direction }
 import ./drawing { Corner, Outline, millionths }
+import ./gaps
 import ./split { Segment }
 import ./wall { Wall }
 
@@ -57,7 +58,15 @@ fn objection_to(wall: Wall, outline: Outline) -> Objection? {
   }
 }
 
-fn offsets(wall: Wall, outline: Outline) -> List<Offset> {
+// Returns the direction from the apex in which some empty wedge ends, going counterclockwise.
+pub fn find_gap(wall: Wall, outlines: [Outline]) -> Offset? {
+  proved require every outline in outlines { is_acceptable(wall, outline) }
+  claim (result is not none) == leaves_a_gap(wall, outlines)
+
+  gaps.find(outlines.map(outline => apex.sweep(offsets(wall, outline))))
+}
+
+pub fn offsets(wall: Wall, outline: Outline) -> List<Offset> {
   // The outline is moved as a whole, with nothing left out or rounded.
   claim result.size == outline.corners.size
   claim every i, corner in outline.corners {

@@ -32,8 +32,8 @@ pub type FanPoint = Vec2<F64>
 pub type Wall {
   height: Height,
   placement: Placement,
-  apex_side: F64,  // 1 if the apex is above the base, and -1 if the wall widens upward
-  sine: F64,       // of the angle between the wall and its axis
+  pub readonly apex_side: F64,  // 1 if the apex is above the base, and -1 if the wall widens upward
+  sine: F64,                    // of the angle between the wall and its axis
   cosine: F64,
   apex_distance: F64,   // along the wall, from the drawing's origin
   rotation: Vec2<F64>,  // the cosine and sine of the placement's rotation
