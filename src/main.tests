@@ -262,6 +262,21 @@ test "outlines that meet in the drawing meet on the wall, or nothing is written"
   })
 }
 
+test "the most nearly upright wall is accepted" with scenarios {
+  upright = "--base-radius 1000 --top-radius 999.999 --height 1000 --at-height 500"
+  input = "outline I\n0 0\n0 50\n"
+  stdout = """
+    outline,x,y,z,distance,flat_x,flat_y
+    I,999.999500,0.000000,500.000000,0.000000,0.000000,0.000000
+    I,999.999450,0.000000,550.000000,50.000000,0.000000,50.000000
+    I,999.999500,0.000000,500.000000,100.000000,0.000000,0.000000
+
+    """
+  with_tool(() => {
+    expect run_command("{upright} --tolerance 0.1", input: input) == CommandResult { stdout }
+  })
+}
+
 test "input that can't be used is refused with 2" with scenarios {
   with_tool(() => {
     expect run_command("{cone} --tolerance 1 x") == refusal(2, "\"x\": no such file or folder")
