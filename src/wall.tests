@@ -34,6 +34,42 @@ test "a cylinder, and a placement above the wall, are refused" {
   expect Wall(pointed, Placement { height: 400.001 }) fails :above_top
 }
 
+// These are in millionths.
+type Radius = Int where 0 <= it <= 999_999_000_000
+type Difference = Int where 0 <= it <= 1_000_000
+
+fn typed(millionths: Int) -> F64 {
+  "{millionths / 1_000_000}.{(millionths % 1_000_000).zero_pad(6)}".to_float()
+    else panic("it's a number")
+}
+
+test "a wall is accepted just if its radii differ by a millionth of its height or more" (
+  radius: Radius,
+  difference: Difference,
+  widens: Bool,
+) {
+  excess = each(-1, 0, 1)
+  height = difference * 1_000_000 + excess
+  if height < 1 or height > 1_000_000_000_000 { return }  // The option's own limits refuse it.
+  (base, top) = if widens { (radius, radius + difference) } else { (radius + difference, radius) }
+  cone = Cone { base_radius: typed(base), top_radius: typed(top), height: typed(height) }
+  if excess > 0 {
+    expect Wall(cone, Placement { height: 0.0 }) fails :cylinder
+  } else {
+    expect is_at(Wall(cone, Placement { height: 0.0 }).land(0.0, 0.0), cone.base_radius, 0.0, 0.0)
+  }
+}
+
+test "lengths that are finer than millionths aren't rounded to them" {
+  origin = Placement { height: 0.0 }
+  tiny = Cone { base_radius: 1.0, top_radius: 0.9999999, height: 0.01 }
+  expect is_at(Wall(tiny, origin).land(0.0, 0.0), 1.0, 0.0, 0.0)
+  expect Wall(
+    Cone { base_radius: 1.0000006, top_radius: 1.0000004, height: 1.0 },
+    origin,
+  ) fails :cylinder
+}
+
 test "points land on the cone, neither stretched nor mirrored" (site: Site, x: i8, y: i8) {
   placed = site.wall()
   drawn = vec2(F64(x) + 0.5, F64(y) + 0.25)
