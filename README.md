@@ -70,5 +70,5 @@ Checked on every run: that no two corners in a row are the same, and that the wa
 
 Also only tested:
 - That points are on the wall where they were placed, with true lengths, not mirrored and not torn apart. That includes where the drawing is slit, and so which way around each outline goes. Generated outlines and whole signs, in front of, beside and behind the apex, are compared with plain models, both inside the program and from its printed points. The chord errors are measured in both places too.
-- Reading the options and the outlines, the exit codes, and the warning.
+- Reading the options and the outlines, which walls are too upright, the exit codes, and the warning.
 - That `-o` saves all or nothing. Standard output can't be taken back, so after a failure there, only the exit code tells you that the sign isn't whole.

@@ -44,11 +44,26 @@ pub type Wall {
     and 0.0 <= apex_distance <= 1.2e12
     and (rotation.length_squared() - 1.0).abs() <= 1e-12
 
+// Lengths that were given to millionths are compared exactly. As floats, 1000 and 999.999 differ by
+// less than 0.001.
+fn Cone.is_too_upright(self) -> Bool {
+  match (whole_millionths(@base_radius), whole_millionths(@top_radius), whole_millionths(@height)) {
+    (some(base), some(top), some(height)) => (base - top).abs() * 1_000_000 < height
+    else => (@base_radius - @top_radius).abs() < @height * 1e-6
+  }
+}
+
+// Returns none for a length that was given more finely.
+fn whole_millionths(length: Distance) -> Int? {
+  count = (length * 1e6).round()
+  if count / 1e6 == length { count.to_int() } else { none }
+}
+
 pub fn Wall.new(cone: Cone, placement: Placement) -> Wall {
-  narrowing = cone.base_radius - cone.top_radius
-  if narrowing.abs() < cone.height * 1e-6 { fail Mistake.cylinder }
+  if cone.is_too_upright() { fail Mistake.cylinder }
   if placement.height > cone.height { fail Mistake.above_top }
 
+  narrowing = cone.base_radius - cone.top_radius
   slant = cone.height.hypot(narrowing)
   sine = narrowing.abs() / slant
   share = placement.height / cone.height

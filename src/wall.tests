@@ -53,10 +53,12 @@ test "a wall is accepted just if its radii differ by a millionth of its height o
   if height < 1 or height > 1_000_000_000_000 { return }  // The option's own limits refuse it.
   (base, top) = if widens { (radius, radius + difference) } else { (radius + difference, radius) }
   cone = Cone { base_radius: typed(base), top_radius: typed(top), height: typed(height) }
+  halfway = Placement { height: cone.height / 2.0 }
   if excess > 0 {
-    expect Wall(cone, Placement { height: 0.0 }) fails :cylinder
+    expect Wall(cone, halfway) fails :cylinder
   } else {
-    expect is_at(Wall(cone, Placement { height: 0.0 }).land(0.0, 0.0), cone.base_radius, 0.0, 0.0)
+    origin = Wall(cone, halfway).land(0.0, 0.0)
+    expect is_at(origin, (cone.base_radius + cone.top_radius) / 2.0, 0.0, halfway.height)
   }
 }
 
