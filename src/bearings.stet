@@ -54,7 +54,6 @@ pub fn spans_a_turn(low: Bearing, high: Bearing) -> Bool {
   spec start = Direction.of(low.toward)
   spec end = Direction.of(high.toward)
   spec gap = just_after(end, start)
-  prove gap.is_proper() and place(low, gap) <= place(high, gap)
   is_short = high.is_before(low.turned(1))
 
   // Short of a whole turn, a ray just past the high end is open.

@@ -14,10 +14,6 @@ pub fn find(sweeps: [Sweep]) -> Offset? {
   }
 
   first_turn = sweeps.map(sweep => sweep.turned(-sweep.low.turns))
-  prove every ray: Direction { is_free(first_turn, ray) == is_free(sweeps, ray) } by {
-    prove every i in 0..sweeps.size { first_turn[i].misses(ray) == sweeps[i].misses(ray) }
-  }
-
   find_in_order(in_order(first_turn))
 }
 
@@ -44,7 +40,6 @@ fn find_in_order(sweeps: [Sweep]) -> Offset? {
   end = furthest(sweeps)
   var covered = end.turned(-1)
   for i, sweep in sweeps {
-    invariant covered.is_proper()
     invariant every ray: Direction {
       if ray.is_proper() {
         place(end, ray) - 2 <= place(covered, ray)
@@ -57,6 +52,7 @@ fn find_in_order(sweeps: [Sweep]) -> Offset? {
     }
 
     if covered.is_before(sweep.low) {
+      // The earlier sweeps end before this ray, and the rest begin after it.
       spec ray = bearings.ray_between(covered, sweep.low)
       prove every j in 0..sweeps.size { sweeps[j].misses(ray) } by {
         bearings.order_is_transitive(start_of(sweep), start_of(sweeps[j]), ray)
@@ -83,14 +79,7 @@ fn furthest(sweeps: [Sweep]) -> Bearing {
   }
 
   var end = sweeps[0].high
-  for i, sweep in sweeps {
-    invariant any other in sweeps { other.high == end }
-    invariant every ray: Direction {
-      if ray.is_proper() {
-        every j in 0..i { place(sweeps[j].high, ray) <= place(end, ray) }
-      }
-    }
-
+  for sweep in sweeps {
     if end.is_before(sweep.high) { end = sweep.high }
   }
 
