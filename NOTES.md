@@ -20,7 +20,7 @@ None.
 - A refusal to overwrite comes before any rejection of the drawing, so the command exits with 2 if both apply.
 - A file after `-o` that the user may not read isn't replaced, since it could be a drawing. The command exits with 3.
 - A cylinder has no apex and is refused, as is any wall whose radii differ by less than a millionth of its height. That's exact for lengths given to millionths. With finer ones, rounding decides a wall that's right at the limit.
-- An outline encloses the apex if it's in the way in every direction from the apex. So a spiral of a full turn is rejected, as is a G whose bar hides its opening. A C isn't, if there's a straight way out, however narrow.
+- A spiral of a full turn encloses the apex, as does a G whose bar hides its opening. A C doesn't, if there's a straight way out, however narrow.
 - An outline may reach the wall's edge, and pass it by up to 0.000001 for rounding.
 - An outline gets one reason for its rejection: the apex first, then the top, then the base.
 - A drawing may go on around the back of the wall. If it spans more than a full turn, it's written with a warning that it may overlap itself.

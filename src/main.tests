@@ -297,11 +297,18 @@ test "input that can't be used is refused with 2" with scenarios {
   })
 }
 
+// This is what decides when standard output goes to the file.
+fn looks_like_drawing(path: Path) -> Bool {
+  var reader = io.reader(path)
+  recognition.is_drawing(edit reader)
+}
+
 test "a drawing isn't overwritten when it comes through standard input" with scenarios {
   long_comment = "#{"-".repeat(70_000)}\n"
   file = each("", "\u{feff}", "# A sign\r\n\r\n  ", "# One\rout\rcomment\n", long_comment) + stroke
   with_tool(() => {
     write_file("sign", file)
+    expect looks_like_drawing("sign")
 
     // The second is what's left of the drawing after a filter.
     for input in [file, stroke] {
@@ -316,6 +323,7 @@ test "a drawing isn't overwritten when it had to be converted on its way in" wit
   latin_1 = concat(["# Caf", [u8(0xe9)], "\n", stroke])
   with_tool(() => {
     write_file("sign", latin_1)
+    expect looks_like_drawing("sign")
     expect run_command("{cone} --tolerance 1 -o sign", input: "# Café\n{stroke}")
       == refusal_to_overwrite("sign")
     expect read_file_bytes("sign") == latin_1
@@ -421,11 +429,7 @@ test "a drawing is kept and told from other text, whatever its encoding, comment
     expect run_command("{cone} --tolerance 1 -o notes", input: stroke)
       == refusal_to_overwrite("notes")
     expect read_file_bytes("notes") == notes
-
-    // This is what decides when standard output goes to the file.
-    var sign_reader = io.reader("sign"), notes_reader = io.reader("notes")
-    expect recognition.is_drawing(edit sign_reader)
-    expect not recognition.is_drawing(edit notes_reader)
+    expect looks_like_drawing("sign") and not looks_like_drawing("notes")
   })
 }
 

@@ -178,9 +178,18 @@ def many_corners():
     measure(Site(3000, 1000, 4000, 2000), [Outline(circle)], 0.01)
 
 
+def many_outlines():
+    """They go 320 degrees around the apex in no order, so the empty wedge has to be found."""
+    site = Site(400, 0, 300, 0)
+    outlines = [box(site, math.radians(i / 100 - 100), 0.001, 0.01) for i in range(32_000)]
+    random.Random(3).shuffle(outlines)
+    measure(site, outlines, 1)
+
+
 random_walls()
 words_around_the_apex()
 words_on_nearly_a_cylinder()
 close_to_the_apex()
 largest_wall_at_the_finest_tolerance()
 many_corners()
+many_outlines()

@@ -50,7 +50,8 @@ for command in 'gzip -dc sign.gz | map -o sign.gz' 'map in -o artwork' \
 done
 
 # A standard stream can add the points to other text, under any of its names, but not to a drawing.
-for stream in '>>' '-o /dev/stdout >>' '-o /dev/fd/1 >>' '-o /dev/stderr 2>>'; do
+for stream in '>>' '-o /dev/stdout >>' '-o /dev/fd/1 >>' '-o /proc/self/fd/1 >>' \
+    '-o /dev/stderr 2>>' '-o /dev/fd/2 2>>' '-o /proc/self/fd/2 2>>'; do
   echo notes > log
   expect_exit 0 eval "(map in $stream log)"
   { echo notes; cat points.csv; } | cmp - log
