@@ -10,11 +10,13 @@ None.
 4. The lettering lands where I placed it, upright and not mirrored, and isn't torn apart.
 5. I get the whole sign or nothing, and my drawing is never overwritten.
 6. `-o` never replaces a file that holds anything but earlier points.
-7. In a drawing that lies within the wall's fan, each outline lands where it does by itself.
+7. In a drawing that lies within the wall's fan, each outline lands where it does by itself. With `--level`, it's each letter, rather than each outline, that lands where it does by itself.
 8. Outlines that meet in the drawing meet on the wall, or nothing is written.
+9. With `--level`, each letter lands whole, with its holes and its true lengths, and its foot is on its row's level line.
+10. With `--level`, separate letters never meet on the wall, or nothing is written.
 
 ## Other rules
-- Standard output never takes the points into a file of outlines, even one that isn't this run's drawing, since a piped drawing can't be traced to its file. That's any file whose first word, after comments, is `outline`, even if it has mistakes, ends its lines with CR, or is in Latin-1 or in UTF-16 with a byte-order mark. With `> FILE`, though, the shell empties the file before the command starts.
+- Standard output never takes the points into a file of outlines, even one that isn't this run's drawing, since a piped drawing can't be traced to its file. That's any file whose first word, after comments, is `outline` or `baseline`, even if it has mistakes, ends its lines with CR, or is in Latin-1 or in UTF-16 with a byte-order mark. With `> FILE`, though, the shell empties the file before the command starts.
 - After `-o`, /dev/stdout and /dev/stderr count as standard output, as do 1 and 2 in /dev/fd and /proc/self/fd. Any other name that leads to an ordinary file counts as that file.
 - A file that has only the header, with no line end, holds earlier points. One that has only a byte-order mark or a blank line isn't empty.
 - A refusal to overwrite comes before any rejection of the drawing, so the command exits with 2 if both apply.
@@ -30,3 +32,10 @@ None.
 - A drawing with no empty wedge is refused even if its outlines don't meet, as with staggered rows all the way around. A wedge of any width is enough.
 - A corner that repeats the one before it, or a last corner that repeats the first, is dropped.
 - A name is the rest of its line, can't hold control characters, and is written to the CSV unchanged, apart from quoting. So a spreadsheet may take a name that begins with = for a formula.
+- A `baseline` line among an outline's corners doesn't end that outline, or change its baseline.
+- An outline may have several `join` lines. One that names its own outline is a mistake, since that isn't an earlier one.
+- A baseline that's exactly 0.000001 past an edge is allowed, and one that's exactly 0.000002 from the apex isn't.
+- With `--level`, every letter that leaves no gap is named, by its first outline. Refusals come in the file's order.
+- Letters collide if they come within 0.000004 of each other along the wall.
+- A letter that laps itself doesn't collide with itself, and gets the warning. Another letter collides with it by lying inside any lap of an outline.
+- With `--level`, a sign's span is counted from its leftmost point to its rightmost, in any rows, with every whole turn that a foot goes around.
