@@ -1,4 +1,5 @@
 // The file of flat outlines. A line `outline NAME` begins each, and a line `X Y` gives each corner.
+// The lines `baseline Y` and `join NAME` are for level lettering.
 import vectors { Vec2, vec2 }
 
 // Corners are kept in whole millionths, so that the tests against the apex can be exact.
@@ -19,7 +20,12 @@ pub Corner is Shown {
 
 // An outline is closed: a last segment goes from its last corner back to its first. No two
 // corners in a row are the same.
-pub data Outline { name: Text, corners: List<Corner> }
+pub data Outline {
+  name: Text,
+  corners: List<Corner>,
+  baseline: Coordinate = 0,
+  joins: List<Size> = [],  // the earlier outlines that it names, by their places in the file
+}
   where corners.size >= 2
     and corners[0] != corners[corners.size - 1]
     and every i in 1..corners.size { corners[i - 1] != corners[i] }
@@ -32,18 +38,27 @@ pub table Problem | message: Str {
   bad_name        | "an outline needs a name, with no control characters in it"
   repeated_name   | "an earlier outline has this name"
   too_few_corners | "this outline needs at least two different corners"
+  bad_baseline    | "expected `baseline Y`, where Y is one number"
+  early_join      | "a line `join NAME` has to come after a line `outline NAME`"
+  unknown_join    | "a line `join NAME` has to name an earlier outline"
   empty           | "the file ends without any outline"
 }
 
 pub data ParseError { line: Int, problem: Problem }
 
-type Entry = nothing | heading(Text) | corner(Corner)
+type Entry = nothing | heading(Text) | corner(Corner) | baseline(Coordinate) | join(Text)
 
 // An outline that's still being read, and the line of its heading.
-data Draft { line: Int, corners: List<Corner> = [] }
+data Draft {
+  line: Int,
+  index: Size,
+  baseline: Coordinate,
+  corners: List<Corner> = [],
+  joins: List<Size> = [],
+}
 
 pub fn parse(file: [u8]) -> List<Outline> {
-  var drafts = Map<Text, Draft>(), current: Text? = none, line = 0
+  var drafts = Map<Text, Draft>(), current: Text? = none, baseline: Coordinate = 0, line = 0
   for bytes in (file.strip_prefix("\u{feff}") else file).split('\n') {
     line += 1
     entry = parse_line(bytes) catch problem { fail ParseError { line, problem } }
@@ -51,13 +66,21 @@ pub fn parse(file: [u8]) -> List<Outline> {
       :nothing => {}
       :heading(name) => {
         if drafts.has(name) { fail ParseError { line, problem: :repeated_name } }
-        drafts[name] = Draft { line }
+        drafts[name] = Draft { line, index: drafts.size, baseline }
         current = name
       }
       :corner(corner) => {
         name = current else fail ParseError { line, problem: :no_outline }
         edit draft = drafts.get(name) else panic("each heading adds a draft")
         draft.corners.push(corner)
+      }
+      :baseline(y) => baseline = y
+      :join(other) => {
+        name = current else fail ParseError { line, problem: :early_join }
+        earlier = drafts.get(other)?.index else fail ParseError { line, problem: :unknown_join }
+        if other == name { fail ParseError { line, problem: :unknown_join } }
+        edit draft = drafts.get(name) else panic("each heading adds a draft")
+        draft.joins.push(earlier)
       }
     }
   }
@@ -71,6 +94,9 @@ fn parse_line(bytes: [u8]) -> Entry {
   if line.is_empty() or line.starts_with("#") { return :nothing }
   match line.words().list() {
     ["outline", ..] => :heading(parse_name(line.trim_prefix("outline").trim()))
+    ["join", ..] => :join(line.trim_prefix("join").trim())
+    ["baseline", y] if y.to_float() is not none => :baseline(parse_coordinate(y))
+    ["baseline", ..] => fail Problem.bad_baseline
     [x, y] => :corner(Corner { x: parse_coordinate(x), y: parse_coordinate(y) })
     else => fail Problem.bad_line
   }
@@ -96,5 +122,5 @@ fn finish(name: Str, draft: Draft) -> Outline {
     fail ParseError { line: draft.line, problem: :too_few_corners }
   }
 
-  Outline { name, corners }
+  Outline { name, corners, baseline: draft.baseline, joins: draft.joins }
 }

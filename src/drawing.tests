@@ -40,6 +40,33 @@ test "each mistake is reported with its line" {
   expect parse("# nothing") fails ParseError { line: 1, problem: :empty }
 }
 
+test "a baseline is for the outlines that begin after it" {
+  file = "outline a\n0 0\nbaseline 7\nbaseline -1.5000004\n1 1\n"
+    + "outline b\n0 0\n1 1\noutline c\n0 0\n1 1\nbaseline 9"
+  expect parse(file).map(outline => outline.baseline) == [0, -1_500_000, -1_500_000]
+}
+
+test "an outline can join earlier ones, anywhere among its corners" {
+  file = "outline join\n0 0\n1 1\noutline big  b\n0 0\n1 1\n"
+    + "outline c\njoin\tbig  b \n0 0\njoin join\n1 1\njoin big  b"
+  outlines = parse(file)
+  expect outlines[1].joins.is_empty() and outlines[2].joins == [1, 0, 1]
+}
+
+test "a bad baseline or join is reported with its line" {
+  expect parse("\nbaseline {each("", "x", "1 2", "nan", "inf")}") fails ParseError {
+    line: 2,
+    problem: :bad_baseline,
+  }
+
+  expect parse("baseline 1000000.000001") fails ParseError { line: 1, problem: :out_of_range }
+  expect parse("join a\noutline a\n0 0\n1 1") fails ParseError { line: 1, problem: :early_join }
+
+  name = each("", "A", "b", "c")
+  file = "outline a\n0 0\n1 1\noutline b\njoin {name}\n0 0\n1 1\noutline c\n0 0\n1 1"
+  expect parse(file) fails ParseError { line: 5, problem: :unknown_join }
+}
+
 test "any corner that's written out reads back exactly" (corner: Corner) {
   point = corner.point()
   expect parse_line("{point.x.to_fixed(6)} {point.y.to_fixed(6)}") == :corner(corner)

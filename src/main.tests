@@ -433,6 +433,33 @@ test "a drawing is kept and told from other text, whatever its encoding, comment
   })
 }
 
+test "a drawing may begin with its baseline" (file: TextFile) with scenarios {
+  sign = file.ending_with(["baseline 20", "outline I", "0 0", "0 50"])
+  with_tool(() => {
+    write_file("sign", sign)
+    expect looks_like_drawing("sign")
+    expect run_command("{cone} --tolerance 1 -o sign", input: stroke)
+      == refusal_to_overwrite("sign")
+    for line in ["baselines to do", "butline I", "oaseline 20"] {
+      write_file("notes", file.ending_with([line]))
+      expect not looks_like_drawing("notes")
+    }
+  })
+}
+
+test "without --level, baselines and joins are checked and otherwise ignored" with scenarios {
+  dot = "outline dot\n90 60\n90 70\n"
+  with_tool(() => {
+    plain = run_command("{cone} --tolerance 1", input: stroke + dot)
+    expect plain.exit_code == 0
+    expect run_command("{cone} --tolerance 1", input: "baseline 900\n{stroke}{dot}join I") == plain
+    expect run_command("{cone} --tolerance 1", input: "{stroke}join dot\n{dot}")
+      == refusal(2, "line 4: a line `join NAME` has to name an earlier outline")
+    expect run_command("{cone} --tolerance 1", input: "baseline low\n{stroke}")
+      == refusal(2, "line 1: expected `baseline Y`, where Y is one number")
+  })
+}
+
 test "an empty file and earlier points are replaced, even after a spreadsheet has saved them"
     with scenarios {
   resaved = (old_points + "old,4,5,6,7,8,9\n".repeat(30)).replace("\n", "\r\n")

@@ -2,21 +2,27 @@
 // than the parser does, since a drawing that has to be converted or mended is still a drawing.
 import io
 
-const heading_word = "outline"
+// No two of these begin with the same letter.
+const first_words: List<Text> = ["outline", "baseline"]
 
 // `narrow` is UTF-8, Latin-1 or any other in which an ASCII character is one byte.
 type Encoding = narrow | utf16_little | utf16_big
 
-// Whether the file's first word, after any comments, begins a heading. It holds no line in memory.
+// Whether the file's first word, after any comments, can begin a drawing. It holds no line in
+// memory.
 pub fn is_drawing(edit reader: io.Reader) -> Bool {
   encoding = skip_byte_order_mark(edit reader)
 
   // `letters` counts how much of the word has been seen, and is none in the rest of a comment.
-  var is_comment = false, letters: Size? = 0
+  var is_comment = false, letters: Size? = 0, word: Size = 0
   while next_character(edit reader, encoding) is some(character) {
     if letters is some(count) {
-      if count == heading_word.size and character.is_space() { return true }
-      if heading_word.get(count) == character {
+      if count == 0 and first_words.find_where(first => first[0] == character) is some(found) {
+        word = found
+      }
+
+      if count == first_words[word].size and character.is_space() { return true }
+      if first_words[word].get(count) == character {
         letters = count + 1
       } else if count > 0 or not character.is_space() {
         is_comment = is_comment or (count == 0 and character == '#')

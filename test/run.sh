@@ -38,6 +38,12 @@ for command in 'map -o in < in' 'map -o link < in' 'map -o in < link' 'map -o in
   cmp in original
 done
 
+# So is one that begins with its baseline.
+{ echo 'baseline 20'; cat in; } > row
+cp row original
+expect_exit 2 eval '(map row >> row)'
+cmp row original
+
 # So is artwork in any other format, even if standard output goes to it too.
 gzip < in > sign.gz
 cp sign.gz original
