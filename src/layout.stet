@@ -3,21 +3,27 @@ import vectors { Vec2, Vec3 }
 import ./angles { Span, nearest_turn }
 import ./apex { following }
 import ./drawing { Outline }
+import ./letters { Lettering }
 import ./screening { Rejection, segment_of }
 import ./slit
 import ./split { Segment, Tolerance }
 import ./wall { Wall }
 
-// Only `Layout.new` can make one, so no rejected outline is ever traced.
+// Only `Layout.new` and `Layout.level` can make one, so no rejected outline is ever traced.
 pub type Layout { wall: Wall, outlines: List<Placed> }
 
-// An outline, with the angle about the apex of each corner.
-data Placed { outline: Outline, angles: List<F64> } where angles.size == outline.corners.size
+// An outline, with the angle about the apex of each corner, and its letter's foot if it's set
+// level.
+data Placed { outline: Outline, angles: List<F64>, foot: Vec2<F64>? = none }
+  where angles.size == outline.corners.size
 
 pub data Rejected { rejections: List<Rejection> }
 
 // The outlines together leave no empty wedge about the apex.
 pub data NoGap {}
+
+// Each of these letters leaves no empty wedge by itself. A letter has its first outline's name.
+pub data LettersWithoutGap { names: List<Text> }
 
 pub data Point {
   flat: Vec2<F64>,
@@ -36,6 +42,7 @@ pub fn Layout.new(wall: Wall, outlines: [Outline]) -> Layout {
     identical(result.wall, wall)
       and result.outlines.size == outlines.size
       and every i, outline in outlines { result.outlines[i].outline == outline }
+      and every placed in result.outlines { placed.foot is none }
   }
 
   rejections = screening.rejections(wall, outlines)
@@ -56,9 +63,48 @@ pub fn Layout.new(wall: Wall, outlines: [Outline]) -> Layout {
   Layout { wall, outlines: placed }
 }
 
+// Stands each letter upright on the level line of its row.
+pub fn Layout.level(wall: Wall, outlines: [Outline]) -> Layout {
+  lettering = Lettering(outlines)
+  feet = lettering.feet()
+  rejections = screening.level_rejections(wall, outlines, feet)
+  if not rejections.is_empty() { fail Rejected { rejections } }
+
+  corner_angles = angles_by_letter(wall, outlines, lettering)
+  placed = List.filled_by(outlines.size, i => Placed {
+    outline: outlines[i],
+    angles: corner_angles[i],
+    foot: feet[i],
+  })
+
+  Layout { wall, outlines: placed }
+}
+
+// Lays out each letter as if it were the whole drawing, and returns each outline's angles.
+fn angles_by_letter(wall: Wall, outlines: [Outline], lettering: Lettering) -> List<List<F64>> {
+  var corner_angles = List.filled(outlines.size, List<F64>()), names = List<Text>()
+  for letter in lettering.letters {
+    own = letter.members.map(i => outlines[i])
+    alone = Layout(wall.at_foot(letter.foot), own) catch NoGap(_) {
+      names.push(own[0].name)
+      continue
+    }
+
+    for at, i in letter.members { corner_angles[i] = alone.outlines[at].angles }
+  }
+
+  if not names.is_empty() { fail LettersWithoutGap { names } }
+  corner_angles
+}
+
+fn Layout.wall_for(self, placed: Placed) -> Wall {
+  if placed.foot is some(foot) { @wall.at_foot(foot) } else { @wall }
+}
+
 pub fn Layout.goes_past_a_full_turn(self) -> Bool {
   if @outlines.is_empty() { return false }
-  whole = Span.covering(@outlines.map(placed => Span.of(placed.angles)))
+  spans = @outlines.map(placed => Span.of(placed.angles).shifted(@wall_for(placed).origin_angle()))
+  whole = Span.covering(spans)
   whole.high - whole.low > @wall.fan_angle()
 }
 
@@ -69,14 +115,14 @@ pub fn Layout.trace<E>(self, tolerance: Tolerance, visit: fn(Str, Point) fails E
   claim before Placed.trace(placed, wall, allowed, _) {
     Placed.trace.calls.size < @outlines.size
       and identical(placed, @outlines[Placed.trace.calls.size])
-      and identical(wall, @wall)
+      and identical(wall, @wall_for(placed))
       and allowed == tolerance
   }
 
   claim if succeeds { Placed.trace.calls.size == @outlines.size }
 
   for placed in @outlines {
-    placed.trace(@wall, tolerance, point => visit(placed.outline.name, point))
+    placed.trace(@wall_for(placed), tolerance, point => visit(placed.outline.name, point))
   }
 }
 

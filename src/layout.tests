@@ -273,3 +273,38 @@ test "letters in front of, beside and behind the apex land together, as a plain 
   layout = Layout(site.wall(), drawing.parse(file))
   expect ways_to_roll(site, sign).any(starts => layout.is_rolled_as(site, sign, starts))
 }
+
+// A triangle with a hole, whose first corner is its foot.
+fn level_letter(name: Str, foot: Vec2<F64>) -> Text {
+  outer = [vec2(0.0, 0.0), vec2(2.0, 9.0), vec2(-2.0, 8.0)].map(corner => foot + corner)
+  hole = [vec2(0.5, 6.0), vec2(1.0, 7.0)].map(corner => foot + corner)
+  "baseline {foot.y}\n" + outline_text("{name} hole", hole) + outline_text(name, outer)
+}
+
+test "each level letter lands whole, on its row's line, and as it does by itself" (
+  any_site: Site,
+  across: [i16; 3],
+) {
+  site = Site { ..any_site, rotation: 0 }
+  shares_up = [0.2, 0.5, 0.8]
+  feet = List.filled_by(3, i => {
+    climb = site.slant() * (shares_up[i] - F64(site.percent_up) / 100.0)
+    vec2(F64(across[i]), climb.round_to(6))
+  })
+
+  files = List.filled_by(3, i => level_letter("{i}", feet[i]))
+  sign = Layout.level(site.wall(), drawing.parse(files.join("")))
+  for i, foot in feet {
+    expect sign.points("{i}", 1.0)[0].position.z.is_near(site.shape.height * shares_up[i], 1e-6)
+    alone = Layout.level(site.wall(), drawing.parse(files[i]))
+    for name in ["{i}", "{i} hole"] {
+      points = sign.points(name, 1e-4)
+      expect points == alone.points(name, 1e-4)
+      expect length_of(points).is_near(points[points.size - 1].distance, 1e-3)
+      for point in points {
+        (reach, angle) = site.level_polar(point.flat, foot)
+        expect (point.position - site.land_polar(reach, angle)).length() < 1e-7
+      }
+    }
+  }
+}

@@ -36,6 +36,9 @@ pub fn Lettering.new(outlines: [Outline]) -> Lettering {
   Lettering { letters, letter_of }
 }
 
+// Returns, for each outline, the foot of the letter that it's in.
+pub fn Lettering.feet(self) -> List<Vec2<F64>> { @letter_of.map(letter => @letters[letter].foot) }
+
 fn foot_of(outlines: [Outline], members: [Size]) -> Vec2<F64> {
   first = outlines[members[0]]
   var least = first.corners[0].x, greatest = least

@@ -10,7 +10,7 @@ import ./split { Tolerance }
 import ./wall { Cone, Degrees, Distance, Height, Placement, Wall }
 
 // Nothing is written unless the whole drawing was accepted.
-claim before io.save_or_print(_, _) { Layout.new returned _ }
+claim before io.save_or_print(_, _) { lay_out returned _ }
 
 // Nor is it written to a place that wasn't first found to hold nothing that must be kept.
 claim before io.save_or_print(out, _) {
@@ -23,7 +23,8 @@ claim never uses Stdout except [io.save_or_print, cli.read, cli.report]
 
 // Rolls flat outlines onto a conical wall, and writes their points in three dimensions as CSV.
 // FILE, or standard input, has a line `outline NAME` for each outline, and then a line `X Y` for
-// each of its corners. All lengths are in one unit, such as millimeters.
+// each of its corners. All lengths are in one unit, such as millimeters. For --level, a line
+// `baseline Y` begins a row, and a line `join NAME` puts an outline in an earlier one's letter.
 data Options {
   file: cli.File?,
   base_radius: Distance,   // the wall's radius at its base
@@ -33,6 +34,7 @@ data Options {
   azimuth: Degrees = 0.0,  // how far around the origin lands, from the x axis toward y
   rotate: Degrees = 0.0,   // turn the drawing counterclockwise about its origin
   inside: Bool,            // letter the inside of the wall
+  level: Bool,             // stand each letter upright on a level line
   tolerance: Tolerance,    // the largest chord error to allow
   out: cli.File?,          // write here instead of standard output
 }
@@ -57,6 +59,10 @@ const standard_streams: List<Text> = [
 type Failure = bad_input(Text) | write_failed(Text)
 
 fn place_wall(options: Options) -> Wall {
+  if options.level and options.rotate != 0.0 {
+    fail Failure.bad_input("with --level, --rotate has to be 0")
+  }
+
   cone = Cone {
     base_radius: options.base_radius,
     top_radius: options.top_radius,
@@ -132,11 +138,23 @@ fn describe_work(out: Path?) -> Text {
   }
 }
 
+fn lay_out(placed_wall: Wall, outlines: [Outline], is_level: Bool) -> Layout {
+  claim if succeeds {
+    if is_level {
+      last Layout.level returned accepted and identical(accepted, result)
+    } else {
+      last Layout.new returned accepted and identical(accepted, result)
+    }
+  }
+
+  if is_level { Layout.level(placed_wall, outlines) } else { Layout(placed_wall, outlines) }
+}
+
 fn run(options: Options) {
   // What's traced is the drawing that was accepted, split for the user's tolerance.
   claim before Layout.trace(placed, tolerance, _) {
     tolerance == options.tolerance
-      and last Layout.new returned accepted
+      and last lay_out returned accepted
       and identical(accepted, placed)
   }
 
@@ -153,7 +171,7 @@ fn run(options: Options) {
     fail Failure.bad_input("the points would overwrite {describe_work(destination)}")
   }
 
-  placed = Layout(placed_wall, outlines)
+  placed = lay_out(placed_wall, outlines, options.level)
   if placed.goes_past_a_full_turn() {
     print_message(
       "warning: the drawing goes more than once around the wall, and may overlap itself"
@@ -179,6 +197,13 @@ fn main() -> u8 {
         print_message(
           "the drawing leaves no gap around the apex, so it would be torn; try mapping it in parts"
         )
+        return 1
+      }
+      layout.LettersWithoutGap(torn) => {
+        for name in torn.names {
+          print_message("letter \"{name}\" leaves no gap around the apex, so it would be torn")
+        }
+
         return 1
       }
       Failure(:bad_input(message)) => {

@@ -1,15 +1,17 @@
 // Which outlines can't go on the wall, and why.
+import vectors { Vec2 }
 import ./apex { Component, Offset, following, max_offset }
 import ./bearings { Direction }
 import ./drawing { Corner, Outline, millionths }
 import ./gaps
 import ./split { Segment }
-import ./wall { Wall }
+import ./wall { BaselineFault, Wall }
 
 // An outline that ends right at the wall's edge may be this far past it after rounding.
 const edge_allowance = 1e-6
 
 pub type Objection =
+  | baseline(BaselineFault)
   | touches_apex(from: Corner, to: Corner)
   | encloses_apex
   | past_top(F64)
@@ -43,6 +45,25 @@ pub fn rejections(wall: Wall, outlines: [Outline]) -> List<Rejection> {
   }
 
   found
+}
+
+// Each outline is judged where its letter stands. `feet` has that letter's foot for each outline.
+pub fn level_rejections(wall: Wall, outlines: [Outline], feet: [Vec2<F64>]) -> List<Rejection> {
+  require feet.size == outlines.size
+
+  var found = List<Rejection>()
+  for i, outline in outlines {
+    if level_objection_to(wall, outline, feet[i]) is some(objection) {
+      found.push(Rejection { name: outline.name, objection })
+    }
+  }
+
+  found
+}
+
+fn level_objection_to(wall: Wall, outline: Outline, foot: Vec2<F64>) -> Objection? {
+  if wall.baseline_fault(foot.y) is some(fault) { return :baseline(fault) }
+  objection_to(wall.at_foot(foot), outline)
 }
 
 // The apex comes first, so that it's reported even where the wall stops short of it.
@@ -132,6 +153,7 @@ pub fn segment_of(wall: Wall, outline: Outline, i: Size) -> Segment {
 
 pub fn Rejection.message(self) -> Text {
   reason = match @objection {
+    :baseline(fault) => "is in a letter whose baseline is {fault.message}"
     :touches_apex(from, to) => "touches or crosses the apex, on its segment from {from} to {to}"
     :encloses_apex => "encloses the apex"
     :past_top(distance) => "runs {distance.round_to(6).without_exponent()} past the top of the wall"
@@ -159,6 +181,7 @@ pub spec fn leaves_a_gap(wall: Wall, outlines: [Outline]) -> Bool {
 spec fn is_at_fault(wall: Wall, outline: Outline, objection: Objection) -> Bool {
   corners = offsets(wall, outline)
   match objection {
+    :baseline(_) => false
     :touches_apex(from, to) => any i in 0..corners.size {
       next = following(i, corners.size)
       outline.corners[i] == from

@@ -81,6 +81,7 @@ test "an outline is accepted or rejected as a plain model says" (
   survey = site.survey(corners)
   match objection_to(site.wall(), drawing.parse(outline_text("A", corners))[0]) {
     none => expect survey.may_be_accepted()
+    some(:baseline(_)) => panic("only level lettering has baselines")
     some(:touches_apex(_, _)) => expect survey.to_apex < 4e-6
     some(:encloses_apex) => expect survey.turns_around_apex > 1.0 - 1e-14
     some(:past_top(distance)) => expect distance > 1e-6 and distance.is_near(survey.past_top, 1e-7)

@@ -75,10 +75,24 @@ pub fn Site.fan_angle(self) -> F64 {
 pub fn Site.land(self, flat: Vec2<F64>, near: F64) -> Vec3<F64> {
   from_apex = flat - @apex()
   angle = near + from_apex.dot(@heading(near + tau / 4.0)).atan2(from_apex.dot(@heading(near)))
+  @land_polar(from_apex.length(), angle)
+}
+
+pub fn Site.land_polar(self, reach: F64, angle: F64) -> Vec3<F64> {
   around = tau * angle / @fan_angle()
   azimuth = F64(@azimuth).to_radians() + if @is_inside { -around } else { around }
-  z = (from_apex.length() - @reach_at(0.0)).abs() * @shape.height / @slant()
+  z = (reach - @reach_at(0.0)).abs() * @shape.height / @slant()
   vec3(@radius_at(z) * azimuth.cos(), @radius_at(z) * azimuth.sin(), z)
+}
+
+// Returns how far a point of a level letter is from the apex, and its angle from the azimuth. The
+// point has to be less than half a turn from the foot.
+pub fn Site.level_polar(self, flat: Vec2<F64>, foot: Vec2<F64>) -> (F64, F64) {
+  toward_apex = if @narrows() { 1.0 } else { -1.0 }
+  reach = @reach_at(@placement().height)
+  across = flat.x - foot.x
+  depth = reach - toward_apex * flat.y
+  (across.hypot(depth), foot.x / (reach - toward_apex * foot.y) + across.atan2(depth))
 }
 
 // How an outline lies on a site. The last two are negative if it stops short of that edge.

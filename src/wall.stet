@@ -25,13 +25,24 @@ pub table Mistake | message: Str {
   above_top       | "the placement is above the top of the wall"
 }
 
+// Why no letter can stand on a baseline.
+pub table BaselineFault | message: Str {
+  past_top              | "past the top of the wall"
+  past_base             | "past the base of the wall"
+  at_apex               | "at the apex"
+}
+
 // A point of the fan. x is to the right of the drawing's origin, and y is from there toward the
 // apex. Measuring from the apex instead would lose precision on a wall that's nearly a cylinder.
 pub type FanPoint = Vec2<F64>
 
 pub type Wall {
   height: Height,
-  placement: Placement,
+  azimuth: F64,  // the placement's, in radians
+  is_inside: Bool,
+  origin: Vec2<F64>,  // the point that counts as the drawing's origin: (0, 0), or a letter's foot
+  origin_height: F64,
+  origin_turns: F64,            // around the wall from the azimuth, to the reader's right
   pub readonly apex_side: F64,  // 1 if the apex is above the base, and -1 if the wall widens upward
   sine: F64,                    // of the angle between the wall and its axis
   cosine: F64,
@@ -71,7 +82,11 @@ pub fn Wall.new(cone: Cone, placement: Placement) -> Wall {
   rotation = placement.rotation.to_radians()
   Wall {
     height: cone.height,
-    placement,
+    azimuth: placement.azimuth.to_radians(),
+    is_inside: placement.is_inside,
+    origin: vec2(0.0, 0.0),
+    origin_height: placement.height,
+    origin_turns: 0.0,
     apex_side: narrowing.sign(),
     sine,
     cosine: cone.height / slant,
@@ -80,15 +95,40 @@ pub fn Wall.new(cone: Cone, placement: Placement) -> Wall {
   }
 }
 
+// Judges the level circle that's this far up the slope from the origin.
+pub fn Wall.baseline_fault(self, climb: F64) -> BaselineFault? {
+  // A baseline can be given right at a limit, and the rounding of floats mustn't decide that.
+  slack = 1e-15 * @height / @cosine
+  if climb - @climb_to_top() > 1e-6 + slack { return :past_top }
+  if @climb_to_base() - climb > 1e-6 + slack { return :past_base }
+  if @apex_distance - @apex_side * climb <= 2e-6 + slack { return :at_apex }
+  none
+}
+
+// Returns the wall as it is for a level letter, whose origin is at its foot. This wall's origin
+// has to be (0, 0).
+pub fn Wall.at_foot(self, foot: Vec2<F64>) -> Wall {
+  require @baseline_fault(foot.y) is none
+
+  apex_distance = @apex_distance - @apex_side * foot.y
+  Wall {
+    ..self,
+    origin: foot,
+    origin_height: @origin_height + foot.y * @cosine,
+    origin_turns: foot.x / (apex_distance * @fan_angle()),
+    apex_distance,
+  }
+}
+
 pub fn Wall.to_fan(self, drawn: Vec2<F64>) -> FanPoint {
-  upright = drawn.rotate(@rotation)
+  upright = (drawn - @origin).rotate(@rotation)
   vec2(upright.x, upright.y * @apex_side)
 }
 
 pub fn Wall.apex(self) -> FanPoint { vec2(0.0, @apex_distance) }
 
 pub fn Wall.apex_in_drawing(self) -> Vec2<F64> {
-  vec2(@rotation.y, @rotation.x) * (@apex_distance * @apex_side)
+  @origin + vec2(@rotation.y, @rotation.x) * (@apex_distance * @apex_side)
 }
 
 // Returns the wall's curvature across its slope, at a distance of 1 from the apex.
@@ -100,6 +140,12 @@ pub fn Wall.angle(self, point: FanPoint) -> F64 { point.x.atan2(@apex_distance -
 // Returns the angle about the apex that goes once around the wall.
 pub fn Wall.fan_angle(self) -> F64 { tau * @sine }
 
+// Returns the angle about the apex from the azimuth to the origin, with any whole turns.
+pub fn Wall.origin_angle(self) -> F64 { @origin_turns * @fan_angle() }
+
+// A foot can go around so often that a letter's own angles would be lost in the sum.
+fn Wall.origin_part_turn(self) -> F64 { @origin_turns - @origin_turns.round() }
+
 // Returns how far up the wall's slope the point is from the drawing's origin.
 fn Wall.climb(self, point: FanPoint) -> F64 {
   // This is the difference of two distances from the apex, by way of the difference of their
@@ -108,19 +154,21 @@ fn Wall.climb(self, point: FanPoint) -> F64 {
   @apex_side * squares / (@apex_distance + (point - @apex()).length())
 }
 
-// These two measure along the slope, and are negative for a point that's on the wall.
-pub fn Wall.past_top(self, point: FanPoint) -> F64 {
-  @climb(point) - (@height - @placement.height) / @cosine
-}
+fn Wall.climb_to_top(self) -> F64 { (@height - @origin_height) / @cosine }
 
-pub fn Wall.past_base(self, point: FanPoint) -> F64 { -@climb(point) - @placement.height / @cosine }
+fn Wall.climb_to_base(self) -> F64 { -@origin_height / @cosine }
+
+// These two measure along the slope, and are negative for a point that's on the wall.
+pub fn Wall.past_top(self, point: FanPoint) -> F64 { @climb(point) - @climb_to_top() }
+
+pub fn Wall.past_base(self, point: FanPoint) -> F64 { @climb_to_base() - @climb(point) }
 
 // Rolls a point other than the apex onto the wall. A whole turn about the apex isn't a whole turn
 // about the wall, so the caller says which is meant: the point's angle is within pi of
 // `near_angle`.
 pub fn Wall.roll(self, point: FanPoint, near_angle: F64) -> Vec3<F64> {
-  around = nearest_turn(@angle(point), near_angle) / @sine
-  azimuth = @placement.azimuth.to_radians() + if @placement.is_inside { -around } else { around }
+  around = tau * @origin_part_turn() + nearest_turn(@angle(point), near_angle) / @sine
+  azimuth = @azimuth + if @is_inside { -around } else { around }
   radius = (point - @apex()).length() * @sine
-  vec3(radius * azimuth.cos(), radius * azimuth.sin(), @placement.height + @climb(point) * @cosine)
+  vec3(radius * azimuth.cos(), radius * azimuth.sin(), @origin_height + @climb(point) * @cosine)
 }

@@ -92,3 +92,27 @@ test "the apex is in the same place in the drawing as in the fan" (site: Site) {
   placed = site.wall()
   expect (placed.to_fan(placed.apex_in_drawing()) - placed.apex()).length() < 1e-7
 }
+
+test "a baseline may be a millionth past an edge, but not two millionths from the apex" {
+  fifths = each(0..=100)
+  placement = Placement { height: 4.0 * F64(fifths) }
+  cut_short = Cone { base_radius: 450.0, top_radius: 150.0, height: 400.0 }
+
+  // These are in millionths up the slope from the base.
+  cases: List<(Cone, Int, BaselineFault?)> = [
+    (cut_short, -2, :past_base),
+    (cut_short, -1, none),
+    (cut_short, 500_000_001, none),
+    (cut_short, 500_000_002, :past_top),
+    (pointed, 499_999_997, none),
+    (pointed, 499_999_998, :at_apex),
+    (pointed, 500_000_001, :at_apex),
+    (pointed, 600_000_000, :past_top),
+    (funnel, 3, none),
+    (funnel, 2, :at_apex),
+    (funnel, -3, :past_base),
+  ]
+  for (cone, from_base, fault) in cases {
+    expect Wall(cone, placement).baseline_fault(F64(from_base - 5_000_000 * fifths) / 1e6) == fault
+  }
+}
