@@ -2,6 +2,7 @@
 import vectors { Vec2, Vec3 }
 import ./angles { Span, nearest_turn }
 import ./apex { following }
+import ./collisions { Standing }
 import ./drawing { Outline }
 import ./letters { Lettering }
 import ./screening { Rejection, segment_of }
@@ -24,6 +25,9 @@ pub data NoGap {}
 
 // Each of these letters leaves no empty wedge by itself. A letter has its first outline's name.
 pub data LettersWithoutGap { names: List<Text> }
+
+// Each of these letters would meet another on the wall.
+pub data Collision { names: List<Text> }
 
 pub data Point {
   flat: Vec2<F64>,
@@ -71,6 +75,9 @@ pub fn Layout.level(wall: Wall, outlines: [Outline]) -> Layout {
   if not rejections.is_empty() { fail Rejected { rejections } }
 
   corner_angles = angles_by_letter(wall, outlines, lettering)
+  names = colliding_letters(wall, outlines, lettering, corner_angles)
+  if not names.is_empty() { fail Collision { names } }
+
   placed = List.filled_by(outlines.size, i => Placed {
     outline: outlines[i],
     angles: corner_angles[i],
@@ -95,6 +102,27 @@ fn angles_by_letter(wall: Wall, outlines: [Outline], lettering: Lettering) -> Li
 
   if not names.is_empty() { fail LettersWithoutGap { names } }
   corner_angles
+}
+
+fn colliding_letters(
+  wall: Wall,
+  outlines: [Outline],
+  lettering: Lettering,
+  corner_angles: [List<F64>],
+) -> List<Text> {
+  standing = List.filled_by(outlines.size, i => {
+    letter = lettering.letter_of[i]
+    Standing(letter, wall.at_foot(lettering.letters[letter].foot), outlines[i], corner_angles[i])
+  })
+
+  var names = List<Text>()
+  for letter, collides in collisions.find(standing, lettering.letters.size) {
+    if collides {
+      names.push(outlines[lettering.letters[letter].members[0]].name)
+    }
+  }
+
+  names
 }
 
 fn Layout.wall_for(self, placed: Placed) -> Wall {

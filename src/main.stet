@@ -206,6 +206,13 @@ fn main() -> u8 {
 
         return 1
       }
+      layout.Collision(collision) => {
+        for name in collision.names {
+          print_message("letter \"{name}\" would collide with another on the wall")
+        }
+
+        return 1
+      }
       Failure(:bad_input(message)) => {
         print_message(message)
         return 2

@@ -660,7 +660,8 @@ test "every outline of a level sign that's rejected is named, and nothing is sai
   })
 }
 
-test "every letter that leaves no gap is refused" with scenarios {
+test "every letter that leaves no gap is refused, and nothing is said of their collision"
+    with scenarios {
   stderr = """
     wall-letters: letter "a" leaves no gap around the apex, so it would be torn
     wall-letters: letter "d" leaves no gap around the apex, so it would be torn
@@ -673,8 +674,9 @@ test "every letter that leaves no gap is refused" with scenarios {
 
 // The rim is 2513.27 around.
 test "separate letters may ring the wall, with a warning past a full turn" with scenarios {
-  staggered = List.filled_by(9, i => {
-    "outline {i}\n{300 * i - 200} {100 + 5 * i}\n{300 * i + 200} {200 + 5 * i}\n"
+  staggered = List.filled_by(10, i => {
+    y = 100 + 100 * (i % 2)
+    "outline {i}\n{250 * i - 150} {y}\n{250 * i + 150} {y}\n"
   })
 
   with_tool(() => {
@@ -684,5 +686,29 @@ test "separate letters may ring the wall, with a warning past a full turn" with 
       run = run_level(roof, input)
       expect run.exit_code == 0 and run.stderr == laps_the_wall
     }
+  })
+}
+
+fn collision_of(names: [Str]) -> CommandResult {
+  lines =
+    names.map(name => "wall-letters: letter \"{name}\" would collide with another on the wall\n")
+  CommandResult { exit_code: 1, stderr: lines.join("") }
+}
+
+test "letters that lean together are named by their first outlines, and no others are"
+    with scenarios {
+  kerned = "outline A\n0 0\n200 0\n100 300\noutline V\n105 300\n205 0\n305 300\n"
+  others = "outline V hole\n205 100\n205 200\noutline I\n400 0\n400 300\n"
+  with_tool(() => {
+    expect run_level(tower, kerned) == collision_of(["A", "V"])
+    expect run_level("{tower} -o old", others + kerned) == collision_of(["V hole", "A"])
+    expect read_file("old") == old_points
+  })
+}
+
+test "a row that meets itself around the back is refused" with scenarios {
+  input = "outline first\n-1300 20\n-1200 20\n-1250 100\noutline last\n1210 30\n1310 30\n1260 110\n"
+  with_tool(() => {
+    expect run_level(roof, input) == collision_of(["first", "last"])
   })
 }

@@ -15,6 +15,8 @@ pub fn Bounds.of(points: [Vec2<F64>]) -> Bounds {
   bounds
 }
 
+pub fn Bounds.shifted(self, by: Vec2<F64>) -> Bounds { Bounds { low: @low + by, high: @high + by } }
+
 fn Bounds.including(self, other: Bounds) -> Bounds {
   Bounds { low: @low.min(other.low), high: @high.max(other.high) }
 }

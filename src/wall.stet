@@ -146,6 +146,17 @@ pub fn Wall.origin_angle(self) -> F64 { @origin_turns * @fan_angle() }
 // A foot can go around so often that a letter's own angles would be lost in the sum.
 fn Wall.origin_part_turn(self) -> F64 { @origin_turns - @origin_turns.round() }
 
+// Returns how many turns around the wall this angle about the apex is from the azimuth, leaving out
+// the origin's whole turns.
+pub fn Wall.turns_at(self, angle: F64) -> F64 { @origin_part_turn() + angle / @fan_angle() }
+
+// Returns where another letter's foot is in this fan, given its angle about the apex. Like `climb`,
+// this avoids subtracting two distances from the apex.
+pub fn Wall.origin_of(self, other: Wall, angle: F64) -> FanPoint {
+  nearer = @apex_side * (other.origin_height - @origin_height) / @cosine
+  vec2(0.0, nearer) + vec2(angle.sin(), 2.0 * (angle / 2.0).sin().powi(2)) * other.apex_distance
+}
+
 // Returns how far up the wall's slope the point is from the drawing's origin.
 fn Wall.climb(self, point: FanPoint) -> F64 {
   // This is the difference of two distances from the apex, by way of the difference of their
