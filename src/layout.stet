@@ -69,6 +69,30 @@ pub fn Layout.new(wall: Wall, outlines: [Outline]) -> Layout {
 
 // Stands each letter upright on the level line of its row.
 pub fn Layout.level(wall: Wall, outlines: [Outline]) -> Layout {
+  // Every outline is screened, and any rejection is reported ahead of any other refusal.
+  claim last screening.level_rejections(on, screened, _) returned found
+    and identical(on, wall)
+    and screened == outlines
+    and (fails Rejected) == not found.is_empty()
+
+  // No outline is left out or changed, and each stands where it was judged, on its letter's foot.
+  claim if succeeds {
+    identical(result.wall, wall)
+      and result.outlines.size == outlines.size
+      and last Lettering.new returned found
+      and last screening.level_rejections(_, _, judged) returned _
+      and every i, outline in outlines {
+        result.outlines[i].outline == outline
+          and result.outlines[i].foot is some(foot)
+          and identical(foot, judged[i])
+          and identical(foot, found.letters[found.letter_of[i]].foot)
+      }
+  }
+
+  claim if succeeds {
+    last collisions.find returned collides and not collides.has(true)
+  }
+
   lettering = Lettering(outlines)
   feet = lettering.feet()
   rejections = screening.level_rejections(wall, outlines, feet)
@@ -92,7 +116,8 @@ fn angles_by_letter(wall: Wall, outlines: [Outline], lettering: Lettering) -> Li
   var corner_angles = List.filled(outlines.size, List<F64>()), names = List<Text>()
   for letter in lettering.letters {
     own = letter.members.map(i => outlines[i])
-    alone = Layout(wall.at_foot(letter.foot), own) catch NoGap(_) {
+    alone = Layout(wall.at_foot(letter.foot), own) catch e {
+      if e is Rejected(_) { panic("each outline was screened where its letter stands") }
       names.push(own[0].name)
       continue
     }

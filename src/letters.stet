@@ -7,6 +7,8 @@ import ./contour { Capsule, Contour, Motion }
 import ./drawing { Corner, Outline, millionths }
 import ./overlaps { Bounds }
 
+part proofs/letters
+
 // This is far more than floats can round a coordinate by.
 const search_reach = 1e-7
 
@@ -21,8 +23,19 @@ pub data Lettering {
 }
 
 pub fn Lettering.new(outlines: [Outline]) -> Lettering {
+  // Every outline is in a letter, along with each that it joins.
+  claim result.letter_of.size == outlines.size
+  claim every letter in result.letter_of { letter < result.letters.size }
+  claim keeps_joins(outlines, result.letter_of)
+
   var groups = List<List<Size>>(), letter_of = List<Size>()
-  for i, first in first_of_each_letter(outlines) {
+  firsts = first_of_each_letter(outlines)
+  for i, first in firsts {
+    invariant letter_of.size == i
+    invariant every j in 0..i {
+      letter_of[j] < groups.size and firsts[j] <= j and letter_of[j] == letter_of[firsts[j]]
+    }
+
     if first == i {
       letter_of.push(groups.size)
       groups.push([i])
@@ -54,9 +67,18 @@ fn foot_of(outlines: [Outline], members: [Size]) -> Vec2<F64> {
 
 // Returns, for each outline, the first outline of the letter that it's in.
 fn first_of_each_letter(outlines: [Outline]) -> List<Size> {
+  claim result.size == outlines.size and keeps_joins(outlines, result)
+
   var links = links_by_place(outlines)
   for i, outline in outlines {
-    for earlier in outline.joins { _ = links.union(i, earlier) }
+    invariant every j in 0..i { is_linked_to(links, j, outlines[j].joins) }
+
+    for at, earlier in outline.joins {
+      invariant every j in 0..i { is_linked_to(links, j, outlines[j].joins) }
+      invariant is_linked_to(links, i, outline.joins[..at])
+
+      _ = links.union(i, earlier)
+    }
   }
 
   links.labels(outlines.size)
@@ -102,7 +124,22 @@ fn Edge.passes_right_of(self, point: Corner) -> Bool {
     or (@to.y <= point.y < @from.y and @side_of(point) < 0)
 }
 
-fn Edge.meets(self, other: Edge) -> Bool { not @keeps_off(other) and not other.keeps_off(self) }
+fn Edge.meets(self, other: Edge) -> Bool {
+  claim result == any w: Weights { is_shared(self, other, w) }
+
+  is_met = not @keeps_off(other) and not other.keeps_off(self)
+  proof if is_met { share_a_point(self, other) }
+  prove every w: Weights {
+    if is_shared(self, other, w) { is_met }
+  } by {
+    if is_shared(self, other, w) {
+      is_not_kept_off(self, other, w)
+      is_not_kept_off(other, self, Weights { p: w.r, q: w.s, r: w.p, s: w.q })
+    }
+  }
+
+  is_met
+}
 
 // Whether the other is wholly to one side of this edge's line, or to its right, or above it.
 fn Edge.keeps_off(self, other: Edge) -> Bool {
@@ -115,4 +152,35 @@ fn Edge.keeps_off(self, other: Edge) -> Bool {
 // This is positive if the point is to the left of the edge.
 fn Edge.side_of(self, point: Corner) -> i128 {
   i128(@to.x - @from.x) * i128(point.y - @from.y) - i128(@to.y - @from.y) * i128(point.x - @from.x)
+}
+
+// What the claims mean.
+
+// These weigh the ends of one edge by p and q, and those of another by r and s.
+spec data Weights { p: Int, q: Int, r: Int, s: Int }
+
+// The weights name a point of each edge, and it's the same point.
+spec fn is_shared(a: Edge, b: Edge, w: Weights) -> Bool {
+  w.p >= 0
+    and w.q >= 0
+    and w.r >= 0
+    and w.s >= 0
+    and w.p + w.q > 0
+    and w.p + w.q == w.r + w.s
+    and w.p * a.from.x + w.q * a.to.x == w.r * b.from.x + w.s * b.to.x
+    and w.p * a.from.y + w.q * a.to.y == w.r * b.from.y + w.s * b.to.y
+}
+
+spec fn keeps_joins(outlines: [Outline], labels: [Size]) -> Bool {
+  every i, outline in outlines {
+    every earlier in outline.joins {
+      if earlier < i { labels[i] == labels[earlier] }
+    }
+  }
+}
+
+spec fn is_linked_to(links: UnionFind, outline: Int, others: [Size]) -> Bool {
+  every other in others {
+    links.smallest_in_set(other) == links.smallest_in_set(outline)
+  }
 }

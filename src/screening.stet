@@ -51,8 +51,27 @@ pub fn rejections(wall: Wall, outlines: [Outline]) -> List<Rejection> {
 pub fn level_rejections(wall: Wall, outlines: [Outline], feet: [Vec2<F64>]) -> List<Rejection> {
   require feet.size == outlines.size
 
+  // Each outline that's at fault is named, and no other, and the reason that's given is true.
+  claim every i, outline in outlines {
+    can_stand(wall, outline, feet[i]) or result.any(rejection => rejection.name == outline.name)
+  }
+
+  claim every rejection in result {
+    any i, outline in outlines {
+      outline.name == rejection.name
+        and is_at_level_fault(wall, outline, feet[i], rejection.objection)
+    }
+  }
+
+  claim result.is_empty() == every i, outline in outlines { can_stand(wall, outline, feet[i]) }
+
   var found = List<Rejection>()
   for i, outline in outlines {
+    invariant every j in 0..i {
+      can_stand(wall, outlines[j], feet[j])
+        or found.any(rejection => rejection.name == outlines[j].name)
+    }
+
     if level_objection_to(wall, outline, feet[i]) is some(objection) {
       found.push(Rejection { name: outline.name, objection })
     }
@@ -62,6 +81,9 @@ pub fn level_rejections(wall: Wall, outlines: [Outline], feet: [Vec2<F64>]) -> L
 }
 
 fn level_objection_to(wall: Wall, outline: Outline, foot: Vec2<F64>) -> Objection? {
+  claim (result is none) == can_stand(wall, outline, foot)
+  claim if result is some(objection) { is_at_level_fault(wall, outline, foot, objection) }
+
   if wall.baseline_fault(foot.y) is some(fault) { return :baseline(fault) }
   objection_to(wall.at_foot(foot), outline)
 }
@@ -169,6 +191,23 @@ pub fn Rejection.message(self) -> Text {
 // The outline keeps clear of the apex, and its extreme points are within the edges.
 pub spec fn is_acceptable(wall: Wall, outline: Outline) -> Bool {
   is_free_of_apex(wall, outline) and is_below_top(wall, outline) and is_above_base(wall, outline)
+}
+
+spec fn can_stand(wall: Wall, outline: Outline, foot: Vec2<F64>) -> Bool {
+  opaque
+  wall.baseline_fault(foot.y) is none and is_acceptable(wall.at_foot(foot), outline)
+}
+
+spec fn is_at_level_fault(
+  wall: Wall,
+  outline: Outline,
+  foot: Vec2<F64>,
+  objection: Objection,
+) -> Bool {
+  match wall.baseline_fault(foot.y) {
+    some(fault) => objection is :baseline(given) and given == fault
+    none => is_at_fault(wall.at_foot(foot), outline, objection)
+  }
 }
 
 // Some ray from the apex meets no point of any outline.
