@@ -18,7 +18,7 @@ The wall stands on z = 0, around the z axis. It may narrow or widen upward, and 
 
 The drawing's origin lands at `--at-height`, and `--azimuth` degrees around from the x axis toward the y axis. There the drawing's x is to the reader's right, and its y goes straight up the slope. `--rotate` turns the drawing counterclockwise, and `--inside` is for a reader inside the wall.
 
-The drawing lies on the wall as a sheet of paper would. So a straight baseline doesn't stay level: its ends curve away from the apex.
+The drawing lies on the wall as a sheet of paper would. So a straight baseline doesn't stay level: its ends curve away from the apex. `--level`, below, keeps it level.
 
 If the drawing fits in one turn of the wall with every outline going the short way around the apex, every outline goes that way. So within the wall's fan, each lands where it does by itself. Any other drawing is slit in its widest empty wedge about the apex, which keeps neighbors together.
 
@@ -40,17 +40,55 @@ outline L
 
 Each outline has a name of its own and at least two corners, and is closed for you. A letter's hole is another outline. Coordinates are rounded to millionths.
 
+## Level lettering
+In the first example, HOTEL's ends are 51 mm below its middle. `--level` stands each letter upright on a level line instead, with its lengths true.
+
+    ./wall-letters --base-radius 1200 --top-radius 600 --height 2000 \
+        --at-height 800 --tolerance 0.1 --level examples/hotel.txt
+
+```
+outline,x,y,z,distance,flat_x,flat_y
+H,778.890740,-561.920727,798.566835,0.000000,-600.000000,0.000000
+H,793.093272,-541.357102,799.193766,25.000000,-575.000000,0.000000
+…
+```
+
+**Letters.** Outlines are one letter if they touch or cross in the drawing, or one lies inside the other (even-odd, if it crosses itself). A line `join NAME` within an outline puts it in the letter of the earlier outline NAME. All these links chain. That has a limit: a border makes one letter of everything inside it, so those letters aren't set level one by one. Map the border separately.
+
+**Rows.** A line `baseline Y` sets the baseline for the outlines that begin after it, and until then it's 0. A letter takes the baseline of its first outline. Without `--level`, both kinds of line are checked and otherwise ignored.
+
+```
+baseline -400
+outline i
+0 -400
+0 -200
+outline i dot
+join i
+0 -160
+0 -140
+```
+
+**Placing.** A letter's foot is the point (X, Y) on its baseline midway between its least and greatest x. It lands on the level circle that's Y up the slope from `--at-height`, and X around that circle to the reader's right of `--azimuth`. The letter then lies as if it were the whole drawing, with its origin at its foot. `--rotate` has to be 0.
+
+**Refusals.** Nothing is written if any of these applies. The first that does is reported, for the whole sign.
+
+1. An outline is rejected for the apex, the top or the base, where its letter now stands. Ahead of those, it's rejected if its letter's baseline is more than 0.000001 past the top or base, or within 0.000002 of the apex.
+2. A letter by itself leaves no gap around the apex. Separate letters may ring the wall.
+3. Letters collide: on the wall, an outline of one touches, crosses or lies inside an outline of another. Upright letters lean together toward the apex, and a long row can meet itself around the back. The true curves are judged, whatever the tolerance, and letters under 0.00001 apart may be refused too. Each is named by its first outline.
+
+A traced sign with 200 letters of 5,000 corners each takes a few seconds. Letters that are scribbled or hatched with thousands of long, slanting strokes each can take minutes.
+
 ## The points
 They go to standard output, or to the file after `-o`. Each outline's rows are in order, include every corner, and end at its first point again. `distance` is measured along the outline on the wall, and `flat_x` and `flat_y` are the same point in the drawing.
 
-An outline that touches, crosses or encloses the apex, or runs past the wall's top or base, is rejected by name, and then nothing is written. A drawing is also refused if its outlines together leave no empty wedge about the apex, since any slit would tear it. Map such a drawing in parts.
+An outline that touches, crosses or encloses the apex, or runs past the wall's top or base, is rejected by name, and then nothing is written. Without `--level`, a drawing is also refused if its outlines together leave no empty wedge about the apex, since any slit would tear it. Map such a drawing in parts.
 
 `-o` replaces an existing file only if it's empty or holds earlier points. That is, its first line is exactly the header, which may have a UTF-8 byte-order mark before it and CR LF after it. Any other file is left as it was. The command also refuses to send standard output into a file of outlines.
 
 | Exit code | Meaning |
 |-|-|
 | 0 | The points were written. |
-| 1 | Outlines were rejected, or the drawing leaves no gap around the apex. |
+| 1 | Outlines were rejected, the drawing or a level letter leaves no gap around the apex, or level letters collide. |
 | 2 | An option or the file of outlines is wrong, or the points would overwrite a file that has to be kept. |
 | 3 | The points couldn't be written. |
 
@@ -61,7 +99,9 @@ A flat line that passes the apex at a distance d becomes a curve whose curvature
 Each item says what's proved, for every input, and then where the proof stops.
 
 - **The apex.** An outline is said to touch the apex exactly when some point of it, corner or not, is within 0.000002 of the apex in both x and y. Otherwise it's said to enclose the apex exactly when every straight way out from the apex meets it. Working out where the apex is in the drawing is only tested.
-- **Acceptance.** A drawing is accepted exactly when no outline touches the apex, some straight way out from the apex misses every outline, and each segment's start and nearest point to the apex are at most 0.000001 past the top and the base. Each outline that's at fault is named, no other is, and the reason is the first that applies. Placing a segment on the unrolled wall, finding its nearest point, measuring how far a point is past an edge, and the message's words and distance are only tested.
+- **Acceptance.** Without `--level`, a drawing is accepted exactly when no outline touches the apex, some straight way out from the apex misses every outline, and each segment's start and nearest point to the apex are at most 0.000001 past the top and the base. Each outline that's at fault is named, no other is, and the reason is the first that applies. Placing a segment on the unrolled wall, finding its nearest point, measuring how far a point is past an edge, and the message's words and distance are only tested.
+- **Letters.** Every outline is in a letter, along with each outline that it joins. Two segments that are compared are said to meet exactly when they share a point. Choosing which segments to compare, telling whether an outline lies inside another, making letters of just the outlines that are linked, and finding a letter's foot are only tested.
+- **Level lettering.** An outline is rejected exactly when its letter's baseline is found at fault, or it fails the tests above for the apex, the top and the base at its letter's foot. Each such outline is named, no other is, and the reason is the first that applies. A sign is accepted only if no outline was rejected and the search for collisions found none. Every outline is then traced, unchanged, from its letter's foot. That the search finds just the letters that collide is only tested, as are judging a baseline, where a foot lands, and refusing a letter that leaves no gap.
 - **The tolerance.** Choosing where a piece ends always finishes and moves forward. For every piece, L/2 or else kL²/8 is at least 0.0000016 under the tolerance, where k is the curvature at any point of it, and however the floats round. That leaves out points within 0.000001 of the apex, which are already rejected. That those formulas bound the true curve's chord error is only tested, as is measuring each segment's length and distance from the apex, and the wall's angle.
 - **The points.** Each accepted outline is traced once, in order, with your tolerance. Its points start at its first corner, go from one end of such a piece to the other without cutting a corner, and end at the first corner again. A row is made for each point, in that order, and for nothing else. Where a point lands on the wall, and the row's text and its way to the output, are only tested.
 - **Writing.** No points are written unless the whole drawing was accepted, and their destination was first looked at and passed. An ordinary file after `-o` passes exactly when it's empty or its first line is the header. If looking fails, nothing is written, except to a standard output that this user is denied a look at. The command changes files in no other way. Recognizing a file of outlines behind standard output is only tested, as is that names such as /dev/stdout don't replace a file. Another program could still change the file after the look.
