@@ -31,7 +31,6 @@ pub fn Lettering.new(outlines: [Outline]) -> Lettering {
   var groups = List<List<Size>>(), letter_of = List<Size>()
   firsts = first_of_each_letter(outlines)
   for i, first in firsts {
-    invariant letter_of.size == i
     invariant every j in 0..i {
       letter_of[j] < groups.size and firsts[j] <= j and letter_of[j] == letter_of[firsts[j]]
     }
@@ -71,8 +70,6 @@ fn first_of_each_letter(outlines: [Outline]) -> List<Size> {
 
   var links = links_by_place(outlines)
   for i, outline in outlines {
-    invariant every j in 0..i { is_linked_to(links, j, outlines[j].joins) }
-
     for at, earlier in outline.joins {
       invariant every j in 0..i { is_linked_to(links, j, outlines[j].joins) }
       invariant is_linked_to(links, i, outline.joins[..at])

@@ -11,26 +11,11 @@ proof fn is_not_kept_off(a: Edge, b: Edge, w: Weights) {
   claim not a.keeps_off(b)
 
   prove w.r * side(a, b.from) + w.s * side(a, b.to) == 0
-
-  ranges_overlap(0, 0, side(a, b.from), side(a, b.to), w)
-  ranges_overlap(a.from.x, a.to.x, b.from.x, b.to.x, w)
-  ranges_overlap(a.from.y, a.to.y, b.from.y, b.to.y, w)
-}
-
-proof fn ranges_overlap(a: Int, b: Int, c: Int, d: Int, w: Weights) {
-  require w.p >= 0, w.q >= 0, w.r >= 0, w.s >= 0, w.p + w.q > 0, w.p + w.q == w.r + w.s
-  require w.p * a + w.q * b == w.r * c + w.s * d
-  claim max(a, b) >= min(c, d) and max(c, d) >= min(a, b)
-
-  prove (w.p + w.q) * min(a, b) <= w.p * a + w.q * b <= (w.p + w.q) * max(a, b)
-  prove (w.r + w.s) * min(c, d) <= w.r * c + w.s * d <= (w.r + w.s) * max(c, d)
 }
 
 proof fn share_a_point(a: Edge, b: Edge) {
   require not a.keeps_off(b), not b.keeps_off(a)
   claim any w: Weights { is_shared(a, b, w) }
-
-  prove side(a, b.to) - side(a, b.from) == side(b, a.from) - side(b, a.to)
 
   if side(a, b.to) > side(a, b.from) {
     prove is_shared(a, b, Weights {
