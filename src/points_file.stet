@@ -1,6 +1,7 @@
 // The CSV file of points.
 import csv
 import io
+import ./decimals { fixed }
 import ./layout { Layout, Point }
 import ./split { Tolerance }
 
@@ -33,18 +34,9 @@ fn row(name: Str, point: Point) -> Text {
   position = point.position
   var cells: List<Text> = [name], line = ""
   for number in [position.x, position.y, position.z, point.distance, point.flat.x, point.flat.y] {
-    cells.push(fixed(number))
+    cells.push(fixed(number, 6))
   }
 
   csv.add_exact_row(edit line, cells, ',', line_ending: :lf)
   line
-}
-
-// Rounding first keeps a tiny negative number from printing as -0.000000.
-fn fixed(number: F64) -> Text { number.round_to(6).to_fixed(6) }
-
-test fixed {
-  -1e-9      => "0.000000"
-  -0.0000016 => "-0.000002"
-  1e6        => "1000000.000000"
 }
