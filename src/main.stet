@@ -2,6 +2,7 @@
 import cli
 import io
 import system
+import ./decimals { Decimals }
 import ./drawing { Outline }
 import ./layout { Layout }
 import ./points_file
@@ -36,6 +37,7 @@ data Options {
   inside: Bool,            // letter the inside of the wall
   level: Bool,             // stand each letter upright on a level line
   tolerance: Tolerance,    // the largest chord error to allow
+  decimals: Decimals = 6,  // write each number with this many decimals, from 0 to 6
   out: cli.File?,          // write here instead of standard output
 }
 
@@ -48,6 +50,7 @@ Options is cli.Cli {
   azimuth as "--azimuth DEGREES",
   rotate as "--rotate DEGREES",
   tolerance as "--tolerance LENGTH",
+  decimals as "--decimals N",
   out as "-o --out FILE"
 }
 
@@ -178,7 +181,9 @@ fn run(options: Options) {
     )
   }
 
-  io.save_or_print(destination, add => points_file.write(placed, options.tolerance, add)) catch e {
+  io.save_or_print(destination, add => {
+    points_file.write(placed, options.tolerance, options.decimals, add)
+  }) catch e {
     fail Failure.write_failed("couldn't write the points: {e}")
   }
 }

@@ -712,3 +712,118 @@ test "a row that meets itself around the back is refused" with scenarios {
     expect run_level(roof, input) == collision_of(["first", "last"])
   })
 }
+
+test "every number has the decimals that were asked for" with scenarios {
+  input = "outline bar\n-100 0\n100 0\n"
+  stdout = """
+    outline,x,y,z,distance,flat_x,flat_y
+    bar,955.227,-99.834,798.567,0.000,-100.000,0.000
+    bar,960.000,0.000,800.000,100.000,0.000,0.000
+    bar,955.227,99.834,798.567,200.000,100.000,0.000
+    bar,960.000,0.000,800.000,300.000,0.000,0.000
+    bar,955.227,-99.834,798.567,400.000,-100.000,0.000
+
+    """
+  with_tool(() => {
+    expect run_command("{tower} --tolerance 4 --decimals 3", input: input)
+      == CommandResult { stdout }
+  })
+}
+
+test "with no decimals there's no point, and no negative zero" with scenarios {
+  input = "outline I\n-0.4 10\n-2.5 60.5\n100 30\n"
+  stdout = """
+    outline,x,y,z,distance,flat_x,flat_y
+    I,392,0,6,0,0,10
+    I,352,-2,36,51,-3,61
+    I,371,100,12,157,100,30
+    I,392,0,6,260,0,10
+
+    """
+  with_tool(() => {
+    expect run_command("{roof} --tolerance 200 --decimals 0", input: input)
+      == CommandResult { stdout }
+  })
+}
+
+test "a half goes away from zero" with scenarios {
+  input = "outline tick\n1.005 9.995\n-1.005 20.125\n-0.004 30.005\n"
+  stdout = """
+    outline,x,y,z,distance,flat_x,flat_y
+    tick,392.00,1.01,6.00,0.00,1.01,10.00
+    tick,383.90,-1.01,12.07,10.33,-1.01,20.13
+    tick,376.00,0.00,18.00,20.26,0.00,30.01
+    tick,392.00,1.01,6.00,40.29,1.01,10.00
+
+    """
+  with_tool(() => {
+    expect run_command("{roof} --tolerance 50 --decimals 2", input: input)
+      == CommandResult { stdout }
+  })
+}
+
+test "level letters are rounded too, but not their names" with scenarios {
+  input = "outline No. 1.2345\n-600 0\n-400 0\n-500 300\noutline A, right\n400 0\n600 0\n500 300\n"
+  stdout = """
+    outline,x,y,z,distance,flat_x,flat_y
+    No. 1.2345,778.9,-561.9,798.6,0.0,-600.0,0.0
+    No. 1.2345,878.2,-388.7,798.6,200.0,-400.0,0.0
+    No. 1.2345,757.9,-434.8,1087.3,516.2,-500.0,300.0
+    No. 1.2345,778.9,-561.9,798.6,832.5,-600.0,0.0
+    "A, right",878.2,388.7,798.6,0.0,400.0,0.0
+    "A, right",778.9,561.9,798.6,200.0,600.0,0.0
+    "A, right",757.9,434.8,1087.3,516.2,500.0,300.0
+    "A, right",878.2,388.7,798.6,832.5,400.0,0.0
+
+    """
+  with_tool(() => {
+    expect run_command("{tower} --tolerance 200 --level --decimals 1", input: input)
+      == CommandResult { stdout }
+  })
+}
+
+test "six decimals are the default" with scenarios {
+  input = "outline I\n0 0\n30 40\n"
+  stdout = """
+    outline,x,y,z,distance,flat_x,flat_y
+    I,400.000000,0.000000,0.000000,0.000000,0.000000,0.000000
+    I,367.560493,29.988069,23.413666,50.000000,30.000000,40.000000
+    I,400.000000,0.000000,0.000000,100.000000,0.000000,0.000000
+
+    """
+  with_tool(() => {
+    expect run_command("{roof} --tolerance 50 {each("", "--decimals 6")}", input: input)
+      == CommandResult { stdout }
+  })
+}
+
+test "decimals other than 0 to 6 are refused with 2" with scenarios {
+  decimals = each("7", "-1", "2.5", "3.0", "two", "", "99999999999999999999")
+  out = each("", "-o old")
+  with_tool(() => {
+    run = run_command("{roof} --tolerance 50 --decimals={decimals} {out}", input: stroke)
+    expect run.exit_code == 2 and run.stdout == "" and run.stderr.contains("--decimals")
+    expect read_file("old") == old_points
+  })
+}
+
+test "fewer decimals don't round an outline back onto the wall" with scenarios {
+  with_tool(() => {
+    expect run_command("{roof} --tolerance 50 --decimals 0", input: "outline I\n0 -0.3\n0 50\n")
+      == refusal(1, "outline \"I\" runs 0.3 past the base of the wall")
+  })
+}
+
+test "points with any number of decimals are earlier points" with scenarios {
+  options = "{cone} --tolerance 50 --inside --azimuth 90 --decimals {each(0..=6)} in"
+  with_tool(() => {
+    expect run_command("{options} -o old") == CommandResult {}
+    expect read_file("old") == run_command(options).stdout
+    expect run_command("{cone} --tolerance 50 in -o old") == CommandResult {}
+    expect read_file("old") == stroke_points
+  })
+}
+
+test "the help gives --decimals" with scenarios {
+  with_tool(() => { expect run_command("--help").stdout.contains("--decimals N") })
+}

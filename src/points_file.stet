@@ -1,7 +1,7 @@
 // The CSV file of points.
 import csv
 import io
-import ./decimals { fixed }
+import ./decimals { Decimals, fixed }
 import ./layout { Layout, Point }
 import ./split { Tolerance }
 
@@ -17,9 +17,9 @@ pub fn is_empty_or_points(edit reader: io.Reader) -> Bool {
   rest.is_empty() or rest.starts_with("\n") or rest.starts_with("\r\n")
 }
 
-pub fn write<E>(placed: Layout, tolerance: Tolerance, add: fn([u8]) fails E) {
+pub fn write<E>(placed: Layout, tolerance: Tolerance, decimals: Decimals, add: fn([u8]) fails E) {
   // Each point that's traced gets one row, before the next is traced.
-  claim before row(_, point) {
+  claim before row(_, point, _) {
     last layout.Placed.point_at returned traced and identical(traced, point)
   }
 
@@ -27,14 +27,14 @@ pub fn write<E>(placed: Layout, tolerance: Tolerance, add: fn([u8]) fails E) {
   claim if succeeds { row.calls.size == layout.Placed.point_at.calls.size }
 
   add("{header}\n")
-  placed.trace(tolerance, (name, point) => add(row(name, point)))
+  placed.trace(tolerance, (name, point) => add(row(name, point, decimals)))
 }
 
-fn row(name: Str, point: Point) -> Text {
+fn row(name: Str, point: Point, decimals: Decimals) -> Text {
   position = point.position
   var cells: List<Text> = [name], line = ""
   for number in [position.x, position.y, position.z, point.distance, point.flat.x, point.flat.y] {
-    cells.push(fixed(number, 6))
+    cells.push(fixed(number, decimals))
   }
 
   csv.add_exact_row(edit line, cells, ',', line_ending: :lf)
