@@ -1,3 +1,5 @@
+import arrays
+
 test fixed {
   -1e-9, 6         => "0.000000"
   -0.0000016, 6    => "-0.000002"
@@ -61,4 +63,27 @@ test "so is a number at or beside a half" (places: i16, decimals: Decimals) {
       expect fixed(number, decimals) == rounded_by_hand(number, decimals)
     }
   }
+}
+
+test "a point's shift is from its six decimals to what's written, and has a limit" (
+  coordinates: [i32; 3],
+  decimals: Decimals,
+) {
+  [x, y, z] = arrays.map(coordinates, count => F64(count) / 3e4)
+  changes = [x, y, z].map(number => {
+    written = fixed(number, decimals).to_float() else panic("it's a number")
+    written - number.round_to(6)
+  })
+
+  moved = shift(vec3(x, y, z), decimals)
+  expect moved.is_near(vec3(changes[0], changes[1], changes[2]).length(), 1e-9)
+  expect moved <= max_shift(decimals)
+}
+
+test "a point can move as far as the limit" {
+  decimals = each(0..=6)
+  half = 0.5 / (10.0).powi(decimals)
+  expect 0.9999 * max_shift(decimals)
+    <= shift(vec3(half, -half, half), decimals)
+    <= max_shift(decimals)
 }

@@ -175,6 +175,11 @@ fn run(options: Options) {
   }
 
   placed = lay_out(placed_wall, outlines, options.level)
+  left = points_file.tolerance_for_splitting(placed, options.tolerance, options.decimals)
+    else fail Failure.bad_input(
+      "--decimals {options.decimals} would round the points too far for --tolerance; raise one of them"
+    )
+
   if placed.goes_past_a_full_turn() {
     print_message(
       "warning: the drawing goes more than once around the wall, and may overlap itself"
@@ -182,7 +187,7 @@ fn run(options: Options) {
   }
 
   io.save_or_print(destination, add => {
-    points_file.write(placed, options.tolerance, options.decimals, add)
+    points_file.write(placed, left, options.decimals, add)
   }) catch e {
     fail Failure.write_failed("couldn't write the points: {e}")
   }

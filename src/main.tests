@@ -827,3 +827,54 @@ test "points with any number of decimals are earlier points" with scenarios {
 test "the help gives --decimals" with scenarios {
   with_tool(() => { expect run_command("--help").stdout.contains("--decimals N") })
 }
+
+fn too_few_decimals(decimals: Int) -> CommandResult {
+  refusal(
+    2,
+    "--decimals {decimals} would round the points too far for --tolerance; raise one of them",
+  )
+}
+
+// Unsplit, this bar's chord is 4.98 from its curve, and 5.10 once its ends are rounded to whole
+// numbers.
+const bar = "outline bar\n-100 0\n100 0\n"
+
+test "a segment is split more finely if rounding could take its chord past the tolerance"
+    with scenarios {
+  with_tool(() => {
+    expect rows_of("bar", run_command("{tower} --tolerance 5.05", input: bar)).size == 3
+    expect rows_of("bar", run_command("{tower} --tolerance 5.05 --decimals 3", input: bar)).size
+      == 3
+    expect rows_of("bar", run_command("{tower} --tolerance 5.05 --decimals 0", input: bar)).size
+      == 5
+  })
+}
+
+test "points that would be rounded past the tolerance are refused with 2" with scenarios {
+  (tolerance, decimals) = each(("0.1", 0), ("0.01", 1), ("0.0001", 3), ("0.00001", 5))
+  options = "{tower} --tolerance {tolerance} --decimals {decimals} {each("", "--level")}"
+  with_tool(() => {
+    expect run_command(options, input: bar) == too_few_decimals(decimals)
+    expect run_command("{options} -o old", input: bar) == too_few_decimals(decimals)
+    expect read_file("old") == old_points
+  })
+}
+
+test "a fine tolerance isn't refused if these points keep it" with scenarios {
+  stdout = "{header}\nI,150,0,200,0,0,0\nI,120,0,240,50,0,50\nI,150,0,200,100,0,0\n"
+
+  // This one's end is 0.25 further up the slope.
+  longer = "outline I\n0 0\n0 50.25\n"
+  with_tool(() => {
+    expect run_command("{cone} --tolerance 0.0001 --decimals 0 in") == CommandResult { stdout }
+    expect run_command("{cone} --tolerance 0.251 --decimals 0", input: longer).exit_code == 0
+    expect run_command("{cone} --tolerance 0.249 --decimals 0", input: longer)
+      == too_few_decimals(0)
+  })
+}
+
+test "a drawing's own faults are reported ahead of too few decimals" with scenarios {
+  with_tool(() => {
+    expect run_command("{roof} --tolerance 0.1 --decimals 0", input: ring) == refusal(1, no_gap)
+  })
+}

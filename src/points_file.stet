@@ -1,7 +1,7 @@
 // The CSV file of points.
 import csv
 import io
-import ./decimals { Decimals, fixed }
+import ./decimals { Decimals, fixed, max_shift, shift }
 import ./layout { Layout, Point }
 import ./split { Tolerance }
 
@@ -15,6 +15,32 @@ pub fn is_empty_or_points(edit reader: io.Reader) -> Bool {
   text = reader.buffered().strip_prefix(byte_order_mark) else reader.buffered()
   rest = text.strip_prefix(header) else return false
   rest.is_empty() or rest.starts_with("\n") or rest.starts_with("\r\n")
+}
+
+// A chord moves no further than its ends do when they're rounded, so that much of the tolerance is
+// kept back. Returns what's left for splitting the segments, or none if that's too little.
+pub fn tolerance_for_splitting(
+  placed: Layout,
+  tolerance: Tolerance,
+  decimals: Decimals,
+) -> Tolerance? {
+  if Tolerance.of(tolerance - max_shift(decimals)) is some(left) { return left }
+
+  // There's no room for the worst, but these points may move less. Splitting more finely makes
+  // other points, which have to be measured in turn.
+  var kept_back = 0.0
+  loop {
+    left = try Tolerance.of(tolerance - kept_back)
+    needed = largest_shift(placed, left, decimals)
+    if needed <= kept_back { return left }
+    kept_back = needed
+  }
+}
+
+fn largest_shift(placed: Layout, tolerance: Tolerance, decimals: Decimals) -> F64 {
+  var largest = 0.0
+  placed.trace(tolerance, (_, point) => { largest = max(largest, shift(point.position, decimals)) })
+  largest
 }
 
 pub fn write<E>(placed: Layout, tolerance: Tolerance, decimals: Decimals, add: fn([u8]) fails E) {

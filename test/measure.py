@@ -1,11 +1,13 @@
 #!/usr/bin/env python3
 """Measures what the built program prints against a plain model, on walls of many sizes."""
+import bisect
 import cmath
 import csv
 import itertools
 import math
 import os
 import random
+import re
 import subprocess
 from dataclasses import dataclass
 
@@ -27,13 +29,13 @@ class Site:
     rotate: float = 0
     inside: bool = False
 
-    def run(self, outlines, tolerance):
+    def run(self, outlines, tolerance, *more_options):
         options = [f"--{name.replace('_', '-')}={value}"
                    for name, value in vars(self).items() if name != "inside"]
         options += [f"--tolerance={tolerance}"] + ["--inside"] * self.inside
         drawing = "".join(f"outline {name}\n" + "".join(f"{x} {y}\n" for x, y in outline.corners)
                           for name, outline in enumerate(outlines))
-        return subprocess.run([os.environ["PROGRAM"], *options], input=drawing,
+        return subprocess.run([os.environ["PROGRAM"], *options, *more_options], input=drawing,
                               capture_output=True, text=True, timeout=100)
 
     def cone(self):
@@ -100,9 +102,9 @@ def measure_outline(site, outline, rows, tolerance):
             assert error <= tolerance, (site, corners, tolerance, error)
 
 
-def random_walls():
-    rng = random.Random(1)
-    for _ in range(150):
+def random_outlines(rng, count):
+    """Yields a wall's size, the wall, and four corners on it."""
+    for _ in range(count):
         size = 10 ** rng.uniform(0, 6)
         radii = [size * rng.uniform(0.01, 1), size * rng.choice([0, rng.uniform(0.01, 1)])]
         rng.shuffle(radii)
@@ -111,7 +113,53 @@ def random_walls():
                     rng.random() < 0.5)
         reach = 0.35 * math.hypot(height, radii[0] - radii[1])
         corners = [tuple(round(rng.uniform(-reach, reach), 6) for _ in "xy") for _ in range(4)]
+        yield size, site, corners
+
+
+def random_walls():
+    rng = random.Random(1)
+    for size, site, corners in random_outlines(rng, 150):
         measure(site, [Outline(corners)], max(size * 10 ** rng.uniform(-7, -1), 1e-5))
+
+
+def fewer_decimals():
+    """The tolerances are near a last place, where rounding takes up most of them, or more."""
+    rng = random.Random(4)
+    outcomes = set()
+    for size, site, corners in random_outlines(rng, 300):
+        decimals = rng.choice([n for n in range(6) if size * 10 ** n <= 1e6])
+        places = rng.uniform(0.5, 3)
+        tolerance = max(places / 10 ** decimals, 1e-5)
+        run = site.run([Outline(corners)], tolerance, f"--decimals={decimals}")
+        has_room = tolerance >= 0.8661 / 10 ** decimals + 1e-5
+        outcomes.add((has_room, run.returncode))
+        if run.returncode == 0:
+            measure_rounded(site, corners, run.stdout, tolerance, decimals)
+        else:
+            assert run.stdout == "" and "--decimals" in run.stderr, (site, run.stderr)
+    assert outcomes == {(True, 0), (False, 0), (False, 2)}, outcomes
+
+
+def measure_rounded(site, corners, points, tolerance, decimals):
+    """The flat columns are rounded too, so this follows the drawing itself along the chords."""
+    cells = [line.split(",")[1:] for line in points.splitlines()[1:]]
+    form = r"-?(0|[1-9]\d*)" + (rf"\.\d{{{decimals}}}" if decimals else "")
+    for cell in itertools.chain(*cells):
+        assert re.fullmatch(form, cell) and not re.fullmatch(r"-[0.]*", cell), cell
+    rows = [[float(cell) for cell in row] for row in cells]
+    distances = [row[3] for row in rows]
+    place = 10 ** -decimals
+    traveled = 0
+    for start, end in zip(corners, corners[1:] + corners[:1]):
+        length = math.dist(start, end)
+        for share in (i / 200 for i in range(201)):
+            point = site.roll(*(a + share * (b - a) for a, b in zip(start, end)), 0)
+            distance = traveled + share * length
+            near = rows[max(bisect.bisect_left(distances, distance - place) - 1, 0):
+                        bisect.bisect_right(distances, distance + place) + 1]
+            error = min(distance_to_chord(point, a[:3], b[:3]) for a, b in zip(near, near[1:]))
+            assert error <= tolerance, (site, corners, tolerance, decimals, error)
+        traveled += length
 
 
 def words_around_the_apex():
@@ -187,6 +235,7 @@ def many_outlines():
 
 
 random_walls()
+fewer_decimals()
 words_around_the_apex()
 words_on_nearly_a_cylinder()
 close_to_the_apex()
