@@ -21,6 +21,8 @@ table last_place(decimals: Decimals) -> Int {
 }
 
 pub fn fixed(number: F64, decimals: Decimals) -> Text {
+  claim has_decimals(result, decimals) and not is_negative_zero(result)
+
   spell(round(to_millionths(number), decimals), decimals)
 }
 
@@ -46,13 +48,21 @@ fn to_millionths(number: F64) -> Millionths {
 }
 
 fn round(number: Millionths, decimals: Decimals) -> Millionths {
+  // It's the nearest number with these decimals, and a half goes away from zero.
+  spec unit = million / power_of_ten(decimals)
+  claim result % unit == 0 and -unit <= 2 * (result - number) <= unit
+  claim if 2 * (result - number) == unit { number > 0 }
+  claim if 2 * (result - number) == -unit { number < 0 }
+
   place = last_place(decimals)
   size = (number.abs() + place / 2) / place * place
   if number < 0 { -size } else { size }
 }
 
-// The number has to be rounded to these decimals already.
 fn spell(number: Millionths, decimals: Decimals) -> Text {
+  proved require number % last_place(decimals) == 0
+  claim has_decimals(result, decimals) and not is_negative_zero(result)
+
   var text = ""
   if number < 0 { text.push('-') }
   text.add_int(Int(number.abs() / million))
@@ -62,4 +72,25 @@ fn spell(number: Millionths, decimals: Decimals) -> Text {
   }
 
   text
+}
+
+// What the claims mean.
+
+spec fn power_of_ten(exponent: Int) -> Int {
+  claim result >= 1
+
+  if exponent <= 0 { 1 } else { 10 * power_of_ten(exponent - 1) }
+}
+
+// It's digits, perhaps after a minus sign, with a point before the last `count` unless that's 0.
+spec fn has_decimals(text: [u8], count: Int) -> Bool {
+  start = if text.first() == '-' { 1 } else { 0 }
+  point = if count == 0 { text.size } else { text.size - count - 1 }
+  start < point and every i in start..text.size {
+    if i == point { text[i] == '.' } else { '0' <= text[i] <= '9' }
+  }
+}
+
+spec fn is_negative_zero(text: [u8]) -> Bool {
+  text.first() == '-' and not any byte in text { '1' <= byte <= '9' }
 }

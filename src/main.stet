@@ -154,14 +154,34 @@ fn lay_out(placed_wall: Wall, outlines: [Outline], is_level: Bool) -> Layout {
 }
 
 fn run(options: Options) {
-  // What's traced is the drawing that was accepted, split for the user's tolerance.
-  claim before Layout.trace(placed, tolerance, _) {
+  // What's traced is the drawing that was accepted.
+  claim before Layout.trace(placed, _, _) {
+    last lay_out returned accepted and identical(accepted, placed)
+  }
+
+  // Rounding gets its share of the user's tolerance, and what's written is split for the rest.
+  claim before points_file.tolerance_for_splitting(placed, tolerance, places) {
     tolerance == options.tolerance
+      and places == options.decimals
       and last lay_out returned accepted
       and identical(accepted, placed)
   }
 
-  claim if succeeds { points_file.write returned _ and Layout.trace returned _ }
+  claim before points_file.write(_, _, _, _) {
+    last points_file.tolerance_for_splitting returned some(_)
+  }
+
+  claim before Layout.trace(_, tolerance, _) {
+    every points_file.tolerance_for_splitting returned left { left == tolerance }
+  }
+
+  // Tracing it just to measure the rounding isn't enough.
+  claim if succeeds {
+    points_file.write returned _
+      and after points_file.tolerance_for_splitting returned _ { Layout.trace returned _ }
+  }
+
+  claim before decimals.fixed(_, places) { places == options.decimals }
 
   placed_wall = place_wall(options)
   outlines = read_outlines(options.file?.path())

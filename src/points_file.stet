@@ -24,6 +24,24 @@ pub fn tolerance_for_splitting(
   tolerance: Tolerance,
   decimals: Decimals,
 ) -> Tolerance? {
+  // There's room for the most that any point can move, or for the most that these ones do.
+  claim if result is some(left) {
+    left <= tolerance - max_shift(decimals)
+      or (last largest_shift(measured, split_for, places) returned needed
+        and identical(measured, placed)
+        and split_for == left
+        and places == decimals
+        and left <= tolerance - needed)
+  }
+
+  claim if result is some(left) { left <= tolerance }
+  claim if decimals == 6 { result == tolerance }
+
+  // A tolerance of one last place is always enough, and so is 0.00002 with five decimals.
+  claim if tolerance >= [1.0, 0.1, 0.01, 0.001, 0.0001, 0.00002, 0.00001][decimals] {
+    result is not none
+  }
+
   if Tolerance.of(tolerance - max_shift(decimals)) is some(left) { return left }
 
   // There's no room for the worst, but these points may move less. Splitting more finely makes
