@@ -55,6 +55,7 @@ fn round(number: Millionths, decimals: Decimals) -> Millionths {
   claim if 2 * (result - number) == -unit { number < 0 }
 
   place = last_place(decimals)
+  if place == 1 { return number }  // This saves the default a slow division.
   size = (number.abs() + place / 2) / place * place
   if number < 0 { -size } else { size }
 }
@@ -63,12 +64,15 @@ fn spell(number: Millionths, decimals: Decimals) -> Text {
   proved require number % last_place(decimals) == 0
   claim has_decimals(result, decimals) and not is_negative_zero(result)
 
+  whole = Int(number.abs() / million)
+  fraction = Int(number.abs() - i128(whole) * million)
   var text = ""
+  text.reserve("-1000000.000000".size)
   if number < 0 { text.push('-') }
-  text.add_int(Int(number.abs() / million))
+  text.add_int(whole)
   if decimals > 0 {
     text.push('.')
-    text.add((Int(number.abs() % million) / last_place(decimals)).zero_pad(decimals))
+    text.add_padded(fraction / last_place(decimals), decimals)
   }
 
   text

@@ -76,7 +76,10 @@ pub fn write<E>(placed: Layout, tolerance: Tolerance, decimals: Decimals, add: f
 
 fn row(name: Str, point: Point, decimals: Decimals) -> Text {
   position = point.position
-  var cells: List<Text> = [name], line = ""
+  var cells = List<Text>(), line = ""
+  cells.reserve(7)
+  line.reserve(128)  // Most rows then never have to grow.
+  cells.push(name)
   for number in [position.x, position.y, position.z, point.distance, point.flat.x, point.flat.y] {
     cells.push(fixed(number, decimals))
   }
