@@ -83,17 +83,40 @@ They go to standard output, or to the file after `-o`. Each outline's rows are i
 
 An outline that touches, crosses or encloses the apex, or runs past the wall's top or base, is rejected by name, and then nothing is written. Without `--level`, a drawing is also refused if its outlines together leave no empty wedge about the apex, since any slit would tear it. Map such a drawing in parts.
 
-`-o` replaces an existing file only if it's empty or holds earlier points. That is, its first line is exactly the header, which may have a UTF-8 byte-order mark before it and CR LF after it. Any other file is left as it was. The command also refuses to send standard output into a file of outlines.
+`-o` replaces an existing file only if it's empty or holds earlier points, with any number of decimals. That is, its first line is exactly the header, which may have a UTF-8 byte-order mark before it and CR LF after it. Any other file is left as it was. The command also refuses to send standard output into a file of outlines.
 
 | Exit code | Meaning |
 |-|-|
 | 0 | The points were written. |
 | 1 | Outlines were rejected, the drawing or a level letter leaves no gap around the apex, or level letters collide. |
-| 2 | An option or the file of outlines is wrong, or the points would overwrite a file that has to be kept. |
+| 2 | An option or the file of outlines is wrong, there are too few decimals for the tolerance, or the points would overwrite a file that has to be kept. |
 | 3 | The points couldn't be written. |
 
+## Fewer decimals
+`--decimals N` writes all six numbers in each row with exactly N decimals, from 0 to 6. The default is 6, and with 0 there's no decimal point.
+
+    ./wall-letters --base-radius 1200 --top-radius 600 --height 2000 \
+        --at-height 800 --tolerance 0.1 --decimals 2 examples/hotel.txt
+
+```
+outline,x,y,z,distance,flat_x,flat_y
+H,794.72,-565.45,748.80,0.00,-600.00,0.00
+H,807.72,-544.50,752.95,25.00,-575.00,0.00
+…
+```
+
+A number is rounded to millionths, and then to N decimals with a half going away from zero, so 1.005 is `1.01`. A zero has no minus sign. The drawing is still read and judged to millionths.
+
+Your tolerance holds for the points as they're written. Rounding can move a point by 0.87 of its last place, so segments are split more finely to make room, and you may get more rows than with six decimals. If the rounding leaves no room, as with `--decimals 0` above, nothing is written and the command exits with 2. Raise the decimals or the tolerance. These are always enough:
+
+| Decimals | 0 | 1 | 2 | 3 | 4 | 5 | 6 |
+|-|-|-|-|-|-|-|-|
+| Tolerance | 1 | 0.1 | 0.01 | 0.001 | 0.0001 | 0.00002 | 0.00001 |
+
 ## How the error is bounded
-A flat line that passes the apex at a distance d becomes a curve whose curvature is d² / (s³ tan α), where s is the distance from the apex and α is the angle between the wall and its axis. A piece of length L whose curvature is at most k stays within kL²/8 of its chord everywhere, and any piece stays within L/2. Pieces are shortened until one of those is under the tolerance, less 0.000002 that's kept back for rounding.
+A flat line that passes the apex at a distance d becomes a curve whose curvature is d² / (s³ tan α), where s is the distance from the apex and α is the angle between the wall and its axis. A piece of length L whose curvature is at most k stays within kL²/8 of its chord everywhere, and any piece stays within L/2. Pieces are shortened until one of those is under the tolerance, less 0.000002 that's kept back for rounding to millionths.
+
+With fewer than six decimals, more is kept back first, since a chord moves as far as its ends may. That's 0.87 of a last place, or if the tolerance hasn't that much, enough for the furthest that this drawing's points move.
 
 ## What's proved, and what's tested
 Each item says what's proved, for every input, and then where the proof stops.
@@ -103,12 +126,13 @@ Each item says what's proved, for every input, and then where the proof stops.
 - **Letters.** Every outline is in a letter, along with each outline that it joins. Two segments that are compared are said to meet exactly when they share a point. Choosing which segments to compare, telling whether an outline lies inside another, making letters of just the outlines that are linked, and finding a letter's foot are only tested.
 - **Level lettering.** An outline is rejected exactly when its letter's baseline is found at fault, or it fails the tests above for the apex, the top and the base at its letter's foot. Each such outline is named, no other is, and the reason is the first that applies. A sign is accepted only if no outline was rejected and the search for collisions found none. Every outline is then traced, unchanged, from its letter's foot. That the search finds just the letters that collide is only tested, as are judging a baseline, where a foot lands, and refusing a letter that leaves no gap.
 - **The tolerance.** Choosing where a piece ends always finishes and moves forward. For every piece, L/2 or else kL²/8 is at least 0.0000016 under the tolerance, where k is the curvature at any point of it, and however the floats round. That leaves out points within 0.000001 of the apex, which are already rejected. That those formulas bound the true curve's chord error is only tested, as is measuring each segment's length and distance from the apex, and the wall's angle.
-- **The points.** Each accepted outline is traced once, in order, with your tolerance. Its points start at its first corner, go from one end of such a piece to the other without cutting a corner, and end at the first corner again. A row is made for each point, in that order, and for nothing else. Where a point lands on the wall, and the row's text and its way to the output, are only tested.
+- **The points.** Each accepted outline is traced once, in order, with your tolerance, less what's kept back for fewer decimals. Its points start at its first corner, go from one end of such a piece to the other without cutting a corner, and end at the first corner again. A row is made for each point, in that order, and for nothing else. Where a point lands on the wall, and the row's text and its way to the output, are only tested.
+- **Decimals.** A number's text has exactly the decimals that you asked for, and is never a negative zero. Its millionths are rounded to the nearest such number, with a half going away from zero. What's kept back from the tolerance covers either a fixed limit on how far rounding moves a point, or the furthest move that was measured for these points. Nothing is kept back with six decimals, and a tolerance that's at least the one in the table is never refused for too few. That limit and that measuring are only tested, as are rounding to millionths, that the digits spell the rounded number, putting the numbers in a row, and that six decimals are written as they were before the option.
 - **Writing.** No points are written unless the whole drawing was accepted, and their destination was first looked at and passed. An ordinary file after `-o` passes exactly when it's empty or its first line is the header. If looking fails, nothing is written, except to a standard output that this user is denied a look at. The command changes files in no other way. Recognizing a file of outlines behind standard output is only tested, as is that names such as /dev/stdout don't replace a file. Another program could still change the file after the look.
 
 Checked on every run: that no two corners in a row are the same, and that the wall's and each segment's measurements are in the ranges that the proofs assume. The proofs don't rule out a panic.
 
 Also only tested:
-- That points are on the wall where they were placed, with true lengths, not mirrored and not torn apart. That includes where the drawing is slit, and so which way around each outline goes. Generated outlines and whole signs, in front of, beside and behind the apex, are compared with plain models, both inside the program and from its printed points. The chord errors are measured in both places too.
+- That points are on the wall where they were placed, with true lengths, not mirrored and not torn apart. That includes where the drawing is slit, and so which way around each outline goes. Generated outlines and whole signs, in front of, beside and behind the apex, are compared with plain models, both inside the program and from its printed points. The chord errors are measured in both places too, and from points with fewer decimals.
 - Reading the options and the outlines, which walls are too upright, the exit codes, and the warning.
 - That `-o` saves all or nothing. Standard output can't be taken back, so after a failure there, only the exit code tells you that the sign isn't whole.
