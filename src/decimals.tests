@@ -1,5 +1,3 @@
-import arrays
-
 test fixed {
   -1e-9, 6         => "0.000000"
   -0.0000016, 6    => "-0.000002"
@@ -69,7 +67,7 @@ test "a point's shift is from its six decimals to what's written, and has a limi
   coordinates: [i32; 3],
   decimals: Decimals,
 ) {
-  [x, y, z] = arrays.map(coordinates, count => F64(count) / 3e4)
+  [x, y, z] = coordinates.map(count => F64(count) / 3e4) else panic("there are three")
   changes = [x, y, z].map(number => {
     written = fixed(number, decimals).to_float() else panic("it's a number")
     written - number.round_to(6)
