@@ -119,20 +119,30 @@ A flat line that passes the apex at a distance d becomes a curve whose curvature
 With fewer than six decimals, more is kept back first, since a chord moves as far as its ends may. That's 0.87 of a last place, or if the tolerance hasn't that much, enough for the furthest that this drawing's points move.
 
 ## What's proved, and what's tested
-Each item says what's proved, for every input, and then where the proof stops.
+Each item says what's proved, for every input, and then where the proof stops. They share one gap: reading your options and outlines, handing them whole to the proved code, and printing its messages are only tested.
 
-- **The apex.** An outline is said to touch the apex exactly when some point of it, corner or not, is within 0.000002 of the apex in both x and y. Otherwise it's said to enclose the apex exactly when every straight way out from the apex meets it. Working out where the apex is in the drawing is only tested.
-- **Acceptance.** Without `--level`, a drawing is accepted exactly when no outline touches the apex, some straight way out from the apex misses every outline, and each segment's start and nearest point to the apex are at most 0.000001 past the top and the base. Each outline that's at fault is named, no other is, and the reason is the first that applies. Placing a segment on the unrolled wall, finding its nearest point, measuring how far a point is past an edge, and the message's words and distance are only tested.
-- **Letters.** Every outline is in a letter, along with each outline that it joins. Two segments that are compared are said to meet exactly when they share a point. Choosing which segments to compare, telling whether an outline lies inside another, making letters of just the outlines that are linked, and finding a letter's foot are only tested.
-- **Level lettering.** An outline is rejected exactly when its letter's baseline is found at fault, or it fails the tests above for the apex, the top and the base at its letter's foot. Each such outline is named, no other is, and the reason is the first that applies. A sign is accepted only if no outline was rejected and the search for collisions found none. Every outline is then traced, unchanged, from its letter's foot. That the search finds just the letters that collide is only tested, as are judging a baseline, where a foot lands, and refusing a letter that leaves no gap.
-- **The tolerance.** Choosing where a piece ends always finishes and moves forward. For every piece, L/2 or else kL²/8 is at least 0.0000016 under the tolerance, where k is the curvature at any point of it, and however the floats round. That leaves out points within 0.000001 of the apex, which are already rejected. That those formulas bound the true curve's chord error is only tested, as is measuring each segment's length and distance from the apex, and the wall's angle.
-- **The points.** Each accepted outline is traced once, in order, with your tolerance, less what's kept back for fewer decimals. Its points start at its first corner, go from one end of such a piece to the other without cutting a corner, and end at the first corner again. A row is made for each point, in that order, and for nothing else. Where a point lands on the wall, and the row's text and its way to the output, are only tested.
-- **Decimals.** A number's text has exactly the decimals that you asked for, and is never a negative zero. Its millionths are rounded to the nearest such number, with a half going away from zero. What's kept back from the tolerance covers either a fixed limit on how far rounding moves a point, or the furthest move that was measured for these points. Nothing is kept back with six decimals, and a tolerance that's at least the one in the table is never refused for too few. That limit and that measuring are only tested, as are rounding to millionths, that the digits spell the rounded number, putting the numbers in a row, and that six decimals are written as they were before the option.
-- **Writing.** No points are written unless the whole drawing was accepted, and their destination was first looked at and passed. An ordinary file after `-o` passes exactly when it's empty or its first line is the header. If looking fails, nothing is written, except to a standard output that this user is denied a look at. The command changes files in no other way. Recognizing a file of outlines behind standard output is only tested, as is that names such as /dev/stdout don't replace a file. Another program could still change the file after the look.
+- **The apex.** An outline is said to touch the apex exactly when some point of it, corner or not, is within 0.000002 of the apex in both x and y. Otherwise it's said to enclose the apex exactly when every straight way out from the apex meets it.
+  - Only tested: working out where the apex is in the drawing.
+- **Acceptance.** Without `--level`, an outline is rejected exactly when it touches or encloses the apex, or is measured as more than 0.000001 past the top or base. Each such outline is named, no other is, and the reason is the first that applies. A drawing is accepted exactly when no outline is rejected and some straight way out from the apex misses them all. It may still be refused for too few decimals.
+  - Only tested: measuring how far an outline is past the top or base.
+- **Letters.** Every outline is in a letter, along with each outline that it joins. Two segments that are compared are said to meet exactly when they share a point.
+  - Only tested: that outlines which touch, cross or lie inside each other become one letter, that unlinked ones stay apart, and finding a letter's foot.
+- **Level lettering.** Outlines are rejected and named as above, but where their letter stands, and also if its baseline is judged to be off the wall or at the apex. A sign is accepted only if no outline was rejected and the search for collisions found none. Every outline is then placed, unchanged, from its letter's foot.
+  - Only tested: that the search finds just the letters that collide, judging a baseline, where a foot lands, and refusing a letter that leaves no gap.
+- **The tolerance.** Choosing where a piece ends always finishes and moves forward. For every piece, one of the two bounds above, L/2 or kL²/8, is at least 0.0000016 under the tolerance, however the floats round.
+  - Only tested: that those formulas bound the true curve's chord error, and measuring what goes into them, which is each segment's length, its distance from the apex and the wall's angle.
+- **The points.** No accepted outline is left out, and they come in the file's order. An outline's points start at its first corner, go along it one such piece at a time without cutting a corner, and end at the first corner again. A row is made for each point, in that order, and for nothing else.
+  - Only tested: where a point lands on the wall, the name and numbers in its row, that the rows reach the output, and that the sign is written just once.
+- **Decimals.** A number's text has exactly the decimals that you asked for, and is never a negative zero. Rounding from millionths gives the nearest such number, with a half going away from zero.
+  - Only tested: rounding to millionths first, that the text spells the rounded number, that all six numbers in a row are written this way, and that six decimals give the same points as before there was an option.
+- **Room for rounding.** Segments are split for your tolerance, less an estimate of how far fewer decimals move a point. With six decimals, nothing is taken off. A tolerance that's at least the one in the table is never refused for too few decimals.
+  - Only tested: that the estimate is large enough, and so that the rounded points keep your tolerance. Below the table's figures, a sign may be refused even though there's room.
+- **Writing.** No points are written unless the drawing was accepted, and their destination was looked at first. An ordinary file after `-o` is replaced only if it was then empty or had the header as its first line. Another program could still change the file after the look. If looking fails, nothing is written, except to a standard output that you aren't allowed to read. The command changes files in no other way.
+  - Only tested: recognizing a file of outlines behind standard output, and that names such as /dev/stdout don't replace a file.
 
 Checked on every run: that no two corners in a row are the same, and that the wall's and each segment's measurements are in the ranges that the proofs assume. The proofs don't rule out a panic.
 
 Also only tested:
 - That points are on the wall where they were placed, with true lengths, not mirrored and not torn apart. That includes where the drawing is slit, and so which way around each outline goes. Generated outlines and whole signs, in front of, beside and behind the apex, are compared with plain models, both inside the program and from its printed points. The chord errors are measured in both places too, and from points with fewer decimals.
-- Reading the options and the outlines, which walls are too upright, the exit codes, and the warning.
+- Which walls are too upright, the exit codes, and the warning.
 - That `-o` saves all or nothing. Standard output can't be taken back, so after a failure there, only the exit code tells you that the sign isn't whole.
