@@ -33,7 +33,7 @@ Below, `WALL` stands for `--base-radius 1200 --top-radius 600 --height 2000 --at
 ### For the owner to decide
 README.md or NOTES.md names each of these gaps. I tried them, and each could hurt a user.
 
-- **A space behind the apex can close, with no warning.** Take two squares from y = 800 to 900, one from x = -110 to -10 and one from 10 to 110. With `--base-radius 1000 --top-radius 0 --height 146 --at-height 73`, corners that were drawn 20 apart land under 1 apart. Should that get a warning?
+- **A space behind the apex can shrink, with no warning.** Take two squares from y = 800 to 900, one from x = -110 to -10 and one from 10 to 110. With `--base-radius 1000 --top-radius 0 --height 120 --at-height 60`, corners that were drawn 20 apart land 6.7 apart. Should that get a warning?
 - **Whole millimeters need a coarse tolerance.** HOTEL on `WALL` with `--decimals 0` is refused at 0.1, 0.5 and 0.7. The ticket asks for no such refusal. This is the open question in NOTES.md.
 - **Fewer decimals can make the list far longer.** HOTEL at `--tolerance 1` has 77 rows, or 134 with `--decimals 0`. That becomes 593 at 0.87 and 5,124 at 0.8661, though 131 do at 0.866. Is that acceptable for a printed list?
 - **Separate letters can be written as one.** With `--level --decimals 0 --tolerance 1`, two upright strokes 0.3 apart get the same numbers, with no warning.
