@@ -878,3 +878,24 @@ test "a drawing's own faults are reported ahead of too few decimals" with scenar
     expect run_command("{roof} --tolerance 0.1 --decimals 0", input: ring) == refusal(1, no_gap)
   })
 }
+
+test "an outline after a comment that ends with a bare CR is written, by itself" with scenarios {
+  input = "outline a\n0 0\n0 50\n# next\routline b\r\n100 0\n100 50\n"
+    + "# second row\routline bar\r0 -100\r60 -100\r"
+  stdout = """
+    outline,x,y,z,distance,flat_x,flat_y
+    a,960.000000,0.000000,800.000000,0.000000,0.000000,0.000000
+    a,945.632606,0.000000,847.891314,50.000000,0.000000,50.000000
+    a,960.000000,0.000000,800.000000,100.000000,0.000000,0.000000
+    b,955.227098,99.834259,798.566835,0.000000,100.000000,0.000000
+    b,940.787354,99.829190,846.436384,50.000000,100.000000,50.000000
+    b,955.227098,99.834259,798.566835,100.000000,100.000000,0.000000
+    bar,988.734789,0.000000,704.217371,0.000000,0.000000,-100.000000
+    bar,987.065237,59.966227,703.716352,60.000000,60.000000,-100.000000
+    bar,988.734789,0.000000,704.217371,120.000000,0.000000,-100.000000
+
+    """
+  with_tool(() => {
+    expect run_command("{tower} --tolerance 50", input: input) == CommandResult { stdout }
+  })
+}
