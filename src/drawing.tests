@@ -15,6 +15,53 @@ test "a byte-order mark, CR LF and tabs change nothing" {
   expect parse("\u{feff}outline\ta\r\n  0\t0\r\n1 1\r\n") == parse("outline a\n0 0\n1 1")
 }
 
+table LineEnd | characters: Str {
+  lf          | "\n"
+  cr_lf       | "\r\n"
+  cr          | "\r"
+}
+
+// How a line ends, and the comments and empty lines that follow it.
+data Spacing { end: LineEnd, fillers: List<(Filler, LineEnd)> }
+
+type Filler = empty | comment(Text)
+
+// Returns the file, and the number of each of the given lines in it.
+fn spaced_out(lines: [Str], spacings: [Spacing]) -> (Text, List<Int>) {
+  var file = "", numbers = List<Int>(), count = 0
+  for i, line in lines {
+    numbers.push(count + 1)
+    count += 1 + spacings[i].fillers.size
+    file += line + spacings[i].end.characters
+    for (filler, end) in spacings[i].fillers {
+      if filler is :comment(words) { file += "#{words.replace("\n", " ").replace("\r", " ")}" }
+
+      // Without the space, this would be the CR LF of the line before.
+      if file.ends_with("\r") and end is :lf { file += " " }
+      file += end.characters
+    }
+  }
+
+  (file, numbers)
+}
+
+test "every outline is read whole, and every line is counted, whatever the line ends" (
+  spacings: [Spacing; 8],
+) {
+  var lines: List<Str> = ["#", "outline a", "0 0", "0 5", "baseline 7", "outline b", "1 0", "1 5"]
+  a: List<Corner> = [Corner { x: 0, y: 0 }, Corner { x: 0, y: 5_000_000 }]
+  b = a.map(corner => Corner { ..corner, x: 1_000_000 })
+  expect parse(spaced_out(lines, spacings).0)
+    == [Outline { name: "a", corners: a }, Outline { name: "b", corners: b, baseline: 7_000_000 }]
+
+  for i in reverse 0..lines.size {
+    lines[i] = "a mistake here"
+    (file, numbers) = spaced_out(lines, spacings)
+    number = numbers[i]
+    expect parse(file) fails ParseError { line: number, problem: :bad_line }
+  }
+}
+
 test "a repeated corner changes nothing" {
   expect parse("outline a\n0 0\n1 1\n1 1\n2 0\n0 0\n0 0") == parse("outline a\n0 0\n1 1\n2 0")
 }
