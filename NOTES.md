@@ -16,6 +16,7 @@
 10. With `--level`, separate letters never meet on the wall, or nothing is written.
 11. With `--decimals N`, every number in the points has exactly N decimals, and none is a negative zero.
 12. Without `--decimals`, I get the same points as before there was such an option.
+13. Every outline in my file is written, or nothing is, whatever its line ends.
 
 ## Other rules
 - Standard output never takes the points into a file of outlines, even one that isn't this run's drawing, since a piped drawing can't be traced to its file. That's any file whose first word, after comments, is `outline` or `baseline`, even if it has mistakes, ends its lines with CR, or is in Latin-1 or in UTF-16 with a byte-order mark. With `> FILE`, though, the shell empties the file before the command starts.
@@ -32,6 +33,7 @@
 - In judging whether a drawing fits in one turn, each corner is allowed 0.000001 for rounding.
 - In finding the widest empty wedge, the drawing's origin counts as lettering, so it divides a wedge in two. If every wedge is too narrow to measure, any one of them is slit.
 - A drawing with no empty wedge is refused even if its outlines don't meet, as with staggered rows all the way around. A wedge of any width is enough.
+- Only LF and CR end a line of a drawing. A comment goes on past a form feed or one of Unicode's line separators.
 - A corner that repeats the one before it, or a last corner that repeats the first, is dropped.
 - A name is the rest of its line, can't hold control characters, and is written to the CSV unchanged, apart from quoting. So a spreadsheet may take a name that begins with = for a formula.
 - A `baseline` line among an outline's corners doesn't end that outline, or change its baseline.

@@ -38,7 +38,7 @@ outline L
 0 300
 ```
 
-Each outline has a name of its own and at least two corners, and is closed for you. A letter's hole is another outline. Coordinates are rounded to millionths.
+Each outline has a name of its own and at least two corners, and is closed for you. A letter's hole is another outline. Coordinates are rounded to millionths. LF, CR LF and a bare CR each end one line, in any mixture, and messages number the lines that way.
 
 ## Level lettering
 In the first example, HOTEL's ends are 51 mm below its middle. `--level` stands each letter upright on a level line instead, with its lengths true.

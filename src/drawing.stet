@@ -59,7 +59,8 @@ data Draft {
 
 pub fn parse(file: [u8]) -> List<Outline> {
   var drafts = Map<Text, Draft>(), current: Text? = none, baseline: Coordinate = 0, line = 0
-  for bytes in (file.strip_prefix("\u{feff}") else file).split('\n') {
+  text = with_lf_line_ends(file.strip_prefix("\u{feff}") else file)
+  for bytes in text.split('\n') {
     line += 1
     entry = parse_line(bytes) catch problem { fail ParseError { line, problem } }
     match entry {
@@ -88,6 +89,9 @@ pub fn parse(file: [u8]) -> List<Outline> {
   if drafts.is_empty() { fail ParseError { line, problem: :empty } }
   drafts.map((name, draft) => finish(name, draft))
 }
+
+// LF, CR LF and a bare CR each end one line.
+fn with_lf_line_ends(file: [u8]) -> List<u8> { file.replace("\r\n", "\n").replace("\r", "\n") }
 
 fn parse_line(bytes: [u8]) -> Entry {
   line = (bytes.utf8() else fail Problem.not_utf8).trim()

@@ -312,8 +312,13 @@ test "a drawing isn't overwritten when it comes through standard input" with sce
 
     // The second is what's left of the drawing after a filter.
     for input in [file, stroke] {
-      expect run_command("{cone} --tolerance 1 -o sign", input: input)
-        == refusal_to_overwrite("sign")
+      expected = if input.contains("\rout\r") {
+        refusal(2, "line 2: {drawing.Problem.bad_line.message}")
+      } else {
+        refusal_to_overwrite("sign")
+      }
+
+      expect run_command("{cone} --tolerance 1 -o sign", input: input) == expected
       expect read_file("sign") == file
     }
   })

@@ -31,8 +31,8 @@ pub fn is_drawing(edit reader: io.Reader) -> Bool {
       }
     }
 
-    // A CR ends a line in some files, while in others the comment goes on. So a heading may follow
-    // it, but doesn't have to.
+    // A CR ends a line, but one that has strayed into a comment is only a mistake to be mended. So
+    // a heading may follow it, but doesn't have to.
     if character is '\r' | '\n' { letters = 0 }
     if character == '\n' { is_comment = false }
   }
