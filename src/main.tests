@@ -904,3 +904,30 @@ test "an outline after a comment that ends with a bare CR is written, by itself"
     expect run_command("{tower} --tolerance 50", input: input) == CommandResult { stdout }
   })
 }
+
+const tower_stroke_points = """
+  outline,x,y,z,distance,flat_x,flat_y
+  I,960.000000,0.000000,800.000000,0.000000,0.000000,0.000000
+  I,945.632606,0.000000,847.891314,50.000000,0.000000,50.000000
+  I,960.000000,0.000000,800.000000,100.000000,0.000000,0.000000
+
+  """
+
+test "a note or a drawing below earlier points is kept" with scenarios {
+  file = tower_stroke_points + each("Drill the I with a 6 mm bit.\n", stroke)
+  with_tool(() => {
+    write_file("points.csv", file)
+    expect run_command("{tower} --tolerance 50 -o points.csv", input: stroke)
+      == refusal_to_overwrite("points.csv")
+    expect read_file("points.csv") == file
+  })
+}
+
+test "several lists of earlier points in one file are replaced" with scenarios {
+  file = "{header}\n\"A, \"\"right\"\"\",878.2,388.7,798.6,0,400,0\n\n{tower_stroke_points}"
+  with_tool(() => {
+    write_file("points.csv", file.replace("\n", "\r\n"))
+    expect run_command("{tower} --tolerance 50 -o points.csv", input: stroke) == CommandResult {}
+    expect read_file("points.csv") == tower_stroke_points
+  })
+}
