@@ -358,22 +358,104 @@ table Scrap    | text: Str {
   column       | ",notes"
 }
 
-test "a file is replaced just if it's empty or its first line is the header" (
+test "a file is replaced only if it's empty or its first line is the header" (
   scraps: [Scrap?; 4],
   rest: List<u8>?,
 ) with scenarios {
   start = each("", header, "\u{feff}{header}")
   file = concat([start, scraps.map(scrap => scrap?.text else "").join(""), rest else []])
-  first_line = file.utf8_lossy().replace("\r\n", "\n").cut('\n').0.replace("\u{feff}", "<mark>")
+  lines = file.utf8_lossy()
+    .replace("\r\n", "\n")
+    .replace("\u{feff}", "<mark>")
+    .split('\n')
+    .map(line => "{line}")
+  has_header = lines[0] == header or lines[0] == "<mark>{header}"
   with_tool(() => {
     write_file("art", file)
     run = run_command("{cone} --tolerance 1 -o art", input: stroke)
-    if file.is_empty() or first_line == header or first_line == "<mark>{header}" {
+    if file.is_empty() or (has_header and lines[1..].all(line => line == "" or line == header)) {
       expect run == CommandResult {} and read_file("art") == stroke_points
     } else {
       expect read_file_bytes("art") == file
       expect run == refusal_to_overwrite("art")
     }
+  })
+}
+
+// What may follow the header in a file of earlier points.
+table PointsLine | text: Str {
+  empty          | ""
+  header_again   | header
+  six_decimals   | "I,960.000000,-0.000001,800.000000,0.000000,0.000000,0.000000"
+  other_decimals | "No. 1,2,-3.5,4.25,0,0.123456789012345678901234567890,1E-06"
+  quoted_name    | "\"É, \"\"big\"\"\",1,2,3,4,5,6"
+  number_as_name | "7,1,2,3,4,5,6"
+  quoted_numbers | "\"I\",\"1\",\"2\",\"3\",\"4\",\"5\",\"6\""
+}
+
+table OtherLine   | text: Str {
+  note            | "Drill the I with a 6 mm bit."
+  note_of_seven   | "Drill,ream,tap,sand,prime,paint,mount"
+  comment         | "# I"
+  heading         | "outline I"
+  corner          | "0 50"
+  spaces          | "  "
+  byte_order_mark | "\u{feff}"
+  extra_column    | "I,1,2,3,4,5,6,drilled"
+  extra_number    | "I,1,2,3,4,5,6,7"
+  empty_column    | "I,1,2,3,4,5,6,"
+  column_in_front | "drilled,I,1,2,3,4,5,6"
+  missing_column  | "I,1,2,3,4,5"
+  missing_number  | "I,1,2,,4,5,6"
+  missing_name    | ",1,2,3,4,5,6"
+  blank_name      | " ,1,2,3,4,5,6"
+  note_after_row  | "I,1,2,3,4,5,6 drilled"
+  note_in_row     | "I,1 mm,2,3,4,5,6"
+  note_before_cr  | "drilled\rI,1,2,3,4,5,6"
+  note_after_cr   | "I,1,2,3,4,5,6\rdrilled"
+  note_in_name    | "\"I\ndrilled\",1,2,3,4,5,6"
+  note_after_tab  | "I\tdrilled,1,2,3,4,5,6"
+  stray_cr        | "I,1,2,3,4,5,6\r\r"
+  not_a_number    | "I,1,2,3,nan,5,6"
+  open_quote      | "\"I,1,2,3,4,5,6"
+  after_quote     | "\"I\" drilled,1,2,3,4,5,6"
+  longer_header   | "outline,x,y,z,distance,flat_x,flat_y,notes"
+}
+
+test "earlier points are replaced, but not if any one line is something else" (
+  points: List<(PointsLine, Bool)>,
+  place: u8,
+  has_mark: Bool,
+  has_last_line_end: Bool,
+) with scenarios {
+  lines = points.map(((line, has_cr)) => if has_cr { "\r\n{line.text}" } else { "\n{line.text}" })
+  start = if has_mark { "\u{feff}{header}" } else { "{header}" }
+  end = if has_last_line_end { "\n" } else { "" }
+  at = Int(place) % (lines.size + 1)
+  with_tool(() => {
+    write_file("out", start + lines.join("") + end)
+    expect run_command("{cone} --tolerance 1 in -o out") == CommandResult {}
+    expect read_file("out") == stroke_points
+    for other in OtherLine.all {
+      file = "{start}{lines[..at].join("")}\n{other.text}{lines[at..].join("")}{end}"
+      write_file("out", file)
+      expect run_command("{cone} --tolerance 1 in -o out") == refusal_to_overwrite("out")
+      expect read_file("out") == file
+    }
+  })
+}
+
+test "whatever the command writes counts as earlier points" (words: Text, decimals: Decimals)
+    with scenarios {
+  // These are all the characters that a name may have.
+  allowed = words.chars.filter(c => not c.is_unsafe_to_print()).map(c => "{c}").join("")
+  names = ["{allowed}.", "\u{feff}", "\u{a0}", "\"", "#", header]
+  input = names.map(name => "outline {name}\n0 0\n-50 -50\n").join("")
+  with_tool(() => {
+    expect run_command("{cone} --tolerance 1 --decimals {decimals} -o out", input: input)
+      == CommandResult {}
+    expect run_command("{cone} --tolerance 1 in -o out") == CommandResult {}
+    expect read_file("out") == stroke_points
   })
 }
 
