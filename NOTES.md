@@ -9,7 +9,7 @@
 3. An outline that touches, crosses or encloses the apex is rejected by name, even if its corners are well clear.
 4. The lettering lands where I placed it, upright and not mirrored, and isn't torn apart.
 5. I get the whole sign or nothing, and my drawing is never overwritten.
-6. `-o` never replaces a file that holds anything but earlier points.
+6. `-o` never replaces a file that holds anything but earlier points, on any of its lines.
 7. In a drawing that lies within the wall's fan, each outline lands where it does by itself. With `--level`, it's each letter, rather than each outline, that lands where it does by itself.
 8. Outlines that meet in the drawing meet on the wall, or nothing is written.
 9. With `--level`, each letter lands whole, with its holes and its true lengths, and its foot is on its row's level line.
@@ -22,6 +22,7 @@
 - Standard output never takes the points into a file of outlines, even one that isn't this run's drawing, since a piped drawing can't be traced to its file. That's any file whose first word, after comments, is `outline` or `baseline`, even if it has mistakes, ends its lines with CR, or is in Latin-1 or in UTF-16 with a byte-order mark. With `> FILE`, though, the shell empties the file before the command starts.
 - After `-o`, /dev/stdout and /dev/stderr count as standard output, as do 1 and 2 in /dev/fd and /proc/self/fd. Any other name that leads to an ordinary file counts as that file.
 - A file that has only the header, with no line end, holds earlier points. One that has only a byte-order mark or a blank line isn't empty.
+- In a row of earlier points, the name is UTF-8, isn't just spaces and has no control characters. A number may be written in any way that a coordinate may, such as `1E-06`, and any cell may be quoted. A bare CR, a line of spaces, or a byte-order mark before a later header keeps the file.
 - A refusal to overwrite comes before any rejection of the drawing, so the command exits with 2 if both apply.
 - A file after `-o` that the user may not read isn't replaced, since it could be a drawing. The command exits with 3.
 - A cylinder has no apex and is refused, as is any wall whose radii differ by less than a millionth of its height. That's exact for lengths given to millionths. With finer ones, rounding decides a wall that's right at the limit.

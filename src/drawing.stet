@@ -107,8 +107,12 @@ fn parse_line(bytes: [u8]) -> Entry {
 }
 
 fn parse_name(name: Str) -> Text {
-  if name.is_empty() or name.chars.any(c => c.is_unsafe_to_print()) { fail Problem.bad_name }
+  if not is_name(name) { fail Problem.bad_name }
   name
+}
+
+pub fn is_name(text: Str) -> Bool {
+  not text.trim().is_empty() and not text.chars.any(c => c.is_unsafe_to_print())
 }
 
 fn parse_coordinate(word: Str) -> Coordinate {

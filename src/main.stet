@@ -100,7 +100,7 @@ fn must_be_kept(out: Path?) -> Bool {
   // An ordinary file after -o is kept unless it's empty or holds earlier points.
   claim every contents: List<u8> {
     if succeeds and out is some(file) and is_ordinary_file_with(file, contents) {
-      result == not (contents.size == 0 or is_earlier_points(contents))
+      result == not (contents.size == 0 or points_file.is_earlier_points(contents))
     }
   }
 
@@ -263,14 +263,4 @@ spec fn is_ordinary_file_with(path: Path, contents: [u8]) -> Bool {
   not is_standard_stream(path)
     and (any io.stat(looked_at) returned some(stat) { looked_at == path and stat.kind == :file })
     and io.holds(path.display(), contents)
-}
-
-spec fn is_earlier_points(contents: [u8]) -> Bool {
-  has_first_line(contents, "outline,x,y,z,distance,flat_x,flat_y")
-    or has_first_line(contents, "\u{feff}outline,x,y,z,distance,flat_x,flat_y")
-}
-
-spec fn has_first_line(contents: [u8], line: [u8]) -> Bool {
-  if not line.is_prefix_of(contents) { return false }
-  contents[line.size..] is [] | ['\n', ..] | ['\r', '\n', ..]
 }

@@ -551,7 +551,7 @@ test "an empty file and earlier points are replaced, even after a spreadsheet ha
     with scenarios {
   resaved = (old_points + "old,4,5,6,7,8,9\n".repeat(30)).replace("\n", "\r\n")
   with_tool(() => {
-    write_file("out", each(stroke_points + stroke, "", header, resaved, "\u{feff}{resaved}"))
+    write_file("out", each(stroke_points + old_points, "", header, resaved, "\u{feff}{resaved}"))
     expect run_command("{cone} --tolerance 1 -o out", input: stroke) == CommandResult {}
     expect read_file("out") == stroke_points
   })
