@@ -4,6 +4,7 @@ import server/scenarios {
   CommandResult, check_all_or_nothing, read_file, read_file_bytes, run_command, start_command,
   write_file,
 }
+import sim
 import vectors { Vec3, vec3 }
 import ./sites { roof_stroke }
 
@@ -1011,5 +1012,35 @@ test "several lists of earlier points in one file are replaced" with scenarios {
     write_file("points.csv", file.replace("\n", "\r\n"))
     expect run_command("{tower} --tolerance 50 -o points.csv", input: stroke) == CommandResult {}
     expect read_file("points.csv") == tower_stroke_points
+  })
+}
+
+// The points go to a hidden file until they're whole. Returns its size, if it's there.
+fn draft_size() -> Int? {
+  io.list(".").first_where(entry => entry.name.starts_with("."))?.stat.size
+}
+
+test "a drawing that's copied to the name after -o during a run is kept" with scenarios {
+  with_tool(() => {
+    for operation in 1..=50 {
+      write_file("out", old_points)
+      (run, was_copied) = sim.pause_at_file_operation(
+        operation,
+        1m,
+        () => run_command("{cone} --tolerance 1 in -o out"),
+        _ => {
+          is_saving = draft_size() is not none
+          if is_saving { write_file("out", stroke) }
+          is_saving
+        },
+      )
+
+      if was_copied == true {
+        expect run == refusal_to_overwrite("out") and read_file("out") == stroke
+        return
+      }
+    }
+
+    panic("the command never began to save")
   })
 }
