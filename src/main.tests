@@ -1,8 +1,8 @@
 // These tests run the real main on a simulated machine.
 import file_details
 import server/scenarios {
-  CommandResult, check_all_or_nothing, read_file, read_file_bytes, run_command, start_command,
-  write_file,
+  CommandResult, check_all_or_nothing, check_concurrent, read_file, read_file_bytes, remove_file,
+  run_command, start_command, write_file,
 }
 import sim
 import vectors { Vec3, vec3 }
@@ -1042,5 +1042,65 @@ test "a drawing that's copied to the name after -o during a run is kept" with sc
     }
 
     panic("the command never began to save")
+  })
+}
+
+// What another program may do to the file. An editor saves a new file under the old name.
+type Meddling = copy_drawing | save_drawing | add_note | copy_points
+
+fn Meddling.apply(self, name: Str) {
+  match self {
+    :copy_drawing => write_file(name, stroke)
+    :save_drawing => {
+      if read_file(name) is not none { remove_file(name) }
+      write_file(name, stroke)
+    }
+    :add_note => write_file(name, "{read_file(name) else ""}Drill the I.\n")
+    :copy_points => write_file(name, old_points)
+  }
+}
+
+data Outcome { run: CommandResult, file: Text?, has_draft: Bool }
+
+test "whenever the file changes before the points are saved, it's judged as it then stands"
+    with scenarios {
+  // The longest takes more than one read.
+  before = each(none, "", old_points, old_points.repeat(200))
+  meddling = each(Meddling.all)
+  with_tool(() => {
+    var outcomes = List<Outcome>(), meddled: Text? = none
+    for operation in 1..=50 {
+      write_file("out", before else "")
+      if before is none { remove_file("out") }
+      (run, seen) = sim.pause_at_file_operation(
+        operation,
+        1m,
+        () => run_command("{cone} --tolerance 1 in -o out"),
+        _ => {
+          meddling.apply("out")
+          (read_file("out"), draft_size() else 0)
+        },
+      )
+
+      (file, saved) = seen else panic("the command never began to save")
+      if saved > 0 { break }
+      meddled = file
+      outcomes.push(Outcome { run, file: read_file("out"), has_draft: draft_size() is not none })
+    }
+
+    expected = if meddling is :copy_points {
+      Outcome { run: CommandResult {}, file: stroke_points, has_draft: false }
+    } else {
+      Outcome { run: refusal_to_overwrite("out"), file: meddled, has_draft: false }
+    }
+
+    // The last of these operations writes the finished points, and the brief moment begins there.
+    for outcome in outcomes[..outcomes.size - 1] { expect outcome == expected }
+  })
+}
+
+test "two runs that save to one file leave the whole sign of one of them" with scenarios {
+  with_tool(() => {
+    check_concurrent("{cone} --tolerance 1 in -o old", "{tower} --tolerance 1 in -o old")
   })
 }
