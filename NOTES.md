@@ -9,7 +9,7 @@
 3. An outline that touches, crosses or encloses the apex is rejected by name, even if its corners are well clear.
 4. The lettering lands where I placed it, upright and not mirrored, and isn't torn apart.
 5. I get the whole sign or nothing, and my drawing is never overwritten.
-6. `-o` never replaces a file that holds anything but earlier points, on any of its lines.
+6. `-o` never replaces a file that holds anything but earlier points, on any of its lines. That's judged again once the points are ready, and README.md gives the brief moment after that.
 7. In a drawing that lies within the wall's fan, each outline lands where it does by itself. With `--level`, it's each letter, rather than each outline, that lands where it does by itself.
 8. Outlines that meet in the drawing meet on the wall, or nothing is written.
 9. With `--level`, each letter lands whole, with its holes and its true lengths, and its foot is on its row's level line.
@@ -20,7 +20,7 @@
 
 ## Other rules
 - Standard output never takes the points into a file of outlines, even one that isn't this run's drawing, since a piped drawing can't be traced to its file. That's any file whose first word, after comments, is `outline` or `baseline`, even if it has mistakes, ends its lines with CR, or is in Latin-1 or in UTF-16 with a byte-order mark. With `> FILE`, though, the shell empties the file before the command starts.
-- After `-o`, /dev/stdout and /dev/stderr count as standard output, as do 1 and 2 in /dev/fd and /proc/self/fd. Any other name that leads to an ordinary file counts as that file.
+- After `-o`, /dev/stdout and /dev/stderr count as standard output, as do 1 and 2 in /dev/fd and /proc/self/fd. Any other name that leads to an ordinary file is refused as that file would be. But a link to a standard stream is written where it stands, and another descriptor, such as /dev/fd/3, is written only if its file is empty.
 - A file that has only the header, with no line end, holds earlier points. One that has only a byte-order mark or a blank line isn't empty.
 - In a row of earlier points, the name is UTF-8, isn't just spaces and has no control characters. A number may be written in any way that a coordinate may, such as `1E-06`, and any cell may be quoted. A bare CR, a line of spaces, or a byte-order mark before a later header keeps the file.
 - A refusal to overwrite comes before any rejection of the drawing, so the command exits with 2 if both apply.

@@ -85,6 +85,8 @@ An outline that touches, crosses or encloses the apex, or runs past the wall's t
 
 `-o` replaces an existing file only if it's empty or holds earlier points, with any number of decimals. That is, its first line is exactly the header, which may have a UTF-8 byte-order mark before it, and every later line is empty, the header again, or a CSV row of a name and six numbers. Lines may end with LF or CR LF. Any other file, such as one with a note, an extra column or a missing one, is left as it was. The command also refuses to send standard output into a file of outlines.
 
+The file is looked at when the command starts, and again once the points are ready, so work that you put there meanwhile is kept too. One brief moment can't be guarded. After that last look, the new points are flushed to the disk and take the file's place, and a change in between is lost. That's usually a small fraction of a second, but longer for a huge sign on a slow disk.
+
 | Exit code | Meaning |
 |-|-|
 | 0 | The points were written. |
@@ -137,8 +139,8 @@ Each item says what's proved, for every input, and then where the proof stops. T
   - Only tested: rounding to millionths first, that the text spells the rounded number, that all six numbers in a row are written this way, and that six decimals give the same points as before there was an option.
 - **Room for rounding.** Segments are split for your tolerance, less an estimate of how far fewer decimals move a point. With six decimals, nothing is taken off. A tolerance that's at least the one in the table is never refused for too few decimals.
   - Only tested: that the estimate is large enough, and so that the rounded points keep your tolerance. Below the table's figures, a sign may be refused even though there's room.
-- **Writing.** No points are written unless the drawing was accepted, and their destination was looked at first. An ordinary file after `-o` is replaced only if it was then empty, or had the header as its first line and every later line was judged to be points. Another program could still change the file after the look. If looking fails, nothing is written, except to a standard output that you aren't allowed to read. The command changes files in no other way.
-  - Only tested: judging whether one line is empty, the header or a row, recognizing a file of outlines behind standard output, and that names such as /dev/stdout don't replace a file.
+- **Writing.** No points are written unless the drawing was accepted, and their destination was looked at first. An ordinary file after `-o` is looked at again after the last point is made. It's replaced only if, both times, it was empty, or had the header as its first line and every later line was judged to be points. Another program could still change the file after the last look. If looking fails, nothing is written, except to a standard output that you aren't allowed to read. The command changes files in no other way.
+  - Only tested: judging whether one line is empty, the header or a row, starting a look again if the file changes during it, recognizing a file of outlines behind standard output, and that names such as /dev/stdout don't replace a file.
 
 Checked on every run: that no two corners in a row are the same, and that the wall's and each segment's measurements are in the ranges that the proofs assume. The proofs don't rule out a panic.
 

@@ -118,27 +118,50 @@ fn must_be_kept(out: Path?) -> Bool {
 
 fn is_standard_stream(path: Path) -> Bool { standard_streams.has(path.display()) }
 
+// Returns none if the points go to a standard stream.
+fn replaced_file(out: Path?) -> Path? {
+  path = try out
+  if is_standard_stream(path) { none } else { path }
+}
+
+// Looking through many points takes a while, so this starts again if the file changes meanwhile.
+fn must_now_be_kept(out: Path?) -> Bool {
+  file = replaced_file(out) else return must_be_kept(out)
+  loop {
+    seen = io.stat(file)
+    is_work = must_be_kept(out) catch e {
+      if io.stat(file) == seen { fail e }
+      continue
+    }
+
+    if is_work or io.stat(file) == seen { return is_work }
+  }
+}
+
 fn would_overwrite_work(out: Path?) -> Bool {
   // A file is only replaced once it's been looked at. Standard output is also written if we're
   // denied a look at it, but not if the disk fails.
   claim if succeeds and not result {
-    must_be_kept(out) returned false
+    (last must_be_kept(checked) returned false and identical(checked, out))
       or (out is none and must_be_kept(out) failed io.Error { reason: :denied, .. })
   }
 
-  must_be_kept(out) catch e {
+  must_now_be_kept(out) catch e {
     // Standard output may have been opened for us by another user, as under sudo.
     if out is none and e.reason is :denied { return false }
     fail Failure.write_failed("couldn't write the points: {e}")
   }
 }
 
-fn describe_work(out: Path?) -> Text {
-  if out is some(path) and not is_standard_stream(path) {
-    "\"{path}\", which doesn't hold earlier points"
+fn refuse_to_overwrite_work(out: Path?) {
+  if not would_overwrite_work(out) { return }
+  work = if replaced_file(out) is some(file) {
+    "\"{file}\", which doesn't hold earlier points"
   } else {
     "a file of outlines"
   }
+
+  fail Failure.bad_input("the points would overwrite {work}")
 }
 
 fn lay_out(placed_wall: Wall, outlines: [Outline], is_level: Bool) -> Layout {
@@ -190,9 +213,7 @@ fn run(options: Options) {
   }
 
   destination = options.out?.path()
-  if would_overwrite_work(destination) {
-    fail Failure.bad_input("the points would overwrite {describe_work(destination)}")
-  }
+  refuse_to_overwrite_work(destination)
 
   placed = lay_out(placed_wall, outlines, options.level)
   left = points_file.tolerance_for_splitting(placed, options.tolerance, options.decimals)
@@ -207,8 +228,18 @@ fn run(options: Options) {
   }
 
   io.save_or_print(destination, add => {
+    // The points take a file's place only if it was looked at after the last of them was made.
+    claim if succeeds and destination is some(file) and not is_standard_stream(file) {
+      after points_file.write returned _ {
+        last would_overwrite_work(checked) returned false and identical(checked, destination)
+      }
+    }
+
     points_file.write(placed, left, options.decimals, add)
-  }) catch e {
+
+    // That may have taken a while. Failing here leaves the file as it now stands.
+    if replaced_file(destination) is not none { refuse_to_overwrite_work(destination) }
+  }) catch io.Error(e) {
     fail Failure.write_failed("couldn't write the points: {e}")
   }
 }

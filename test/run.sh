@@ -72,6 +72,15 @@ for command in 'map -o points.csv < in && cat points.csv' 'map < in' 'map in | c
   cmp out points.csv
 done
 
+# A descriptor's file is written where it stands, so the last look finds this run's own points in it.
+printf 'outline wide\n-200 -100\n200 -100\n0 240\n' > wide
+ln -s /dev/stdout stream
+map --tolerance 0.00001 wide > many.csv
+for redirection in '-o /dev/fd/3 3>' '-o stream >'; do
+  expect_exit 0 eval "(map --tolerance 0.00001 wide $redirection direct.csv)"
+  cmp direct.csv many.csv
+done
+
 # Points that were lost on the way out don't pass for a whole sign.
 if [ -c /dev/full ]; then
   expect_exit 3 eval '(map in > /dev/full)'
