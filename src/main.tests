@@ -1104,3 +1104,32 @@ test "two runs that save to one file leave the whole sign of one of them" with s
     check_concurrent("{cone} --tolerance 1 in -o old", "{tower} --tolerance 1 in -o old")
   })
 }
+
+// A copy empties the file first, and may not write to it until after the command has looked again.
+test "a file that's emptied during the last look is kept" with scenarios {
+  with_tool(() => {
+    var runs = List<CommandResult>()
+    for operation in 1..=50 {
+      write_file("out", old_points)
+      (run, seen) = sim.pause_at_file_operation(
+        operation,
+        1m,
+        () => run_command("{cone} --tolerance 1 in -o out"),
+        _ => {
+          write_file("out", "")
+          draft_size()
+        },
+      )
+
+      saved = seen else panic("the command never began to save")
+      if saved is some(size) {
+        if size > 0 { break }
+        runs.push(run)
+      }
+    }
+
+    // The first of these operations begins the look, and the last writes the finished points.
+    expect runs.size > 2 and runs[0] == CommandResult {}
+    for run in runs[1..runs.size - 1] { expect run == refusal_to_overwrite("out") }
+  })
+}
