@@ -23,6 +23,7 @@
 - After `-o`, /dev/stdout and /dev/stderr count as standard output, as do 1 and 2 in /dev/fd and /proc/self/fd. Any other name that leads to an ordinary file is refused as that file would be. But a link to a standard stream is written where it stands, and another descriptor, such as /dev/fd/3, is written only if its file is empty.
 - A file that has only the header, with no line end, holds earlier points. One that has only a byte-order mark or a blank line isn't empty.
 - In a row of earlier points, the name is UTF-8, isn't just spaces and has no control characters. A number may be written in any way that a coordinate may, such as `1E-06`, and any cell may be quoted. A bare CR, a line of spaces, or a byte-order mark before a later header keeps the file.
+- A file that's emptied or removed while the command is looking through it is taken to be in the middle of a copy or a save, so the command exits with 2.
 - A refusal to overwrite comes before any rejection of the drawing, so the command exits with 2 if both apply.
 - A file after `-o` that the user may not read isn't replaced, since it could be a drawing. The command exits with 3.
 - A cylinder has no apex and is refused, as is any wall whose radii differ by less than a millionth of its height. That's exact for lengths given to millionths. With finer ones, rounding decides a wall that's right at the limit.

@@ -127,14 +127,19 @@ fn replaced_file(out: Path?) -> Path? {
 // Looking through many points takes a while, so this starts again if the file changes meanwhile.
 fn must_now_be_kept(out: Path?) -> Bool {
   file = replaced_file(out) else return must_be_kept(out)
+  var seen = io.stat(file)
   loop {
-    seen = io.stat(file)
-    is_work = must_be_kept(out) catch e {
+    answer: Bool? = must_be_kept(out) catch e {
       if io.stat(file) == seen { fail e }
-      continue
+      none
     }
 
-    if is_work or io.stat(file) == seen { return is_work }
+    now = io.stat(file)
+    if answer is some(is_work) and (is_work or now == seen) { return is_work }
+
+    // A file that has just been emptied or moved away is about to be written, as by a copy.
+    if (seen?.size else 0) > 0 and (now?.size else 0) == 0 { return true }
+    seen = now
   }
 }
 
