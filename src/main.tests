@@ -1133,3 +1133,11 @@ test "a file that's emptied during the last look is kept" with scenarios {
     for run in runs[1..runs.size - 1] { expect run == refusal_to_overwrite("out") }
   })
 }
+
+test "a baseline just after its outline's name is a mistake" with scenarios {
+  input = "outline a\nbaseline -400\n-600 -400\n-600 -200\n"
+  with_tool(() => {
+    expect run_command("{tower} --tolerance 50 {each("--level", "")}", input: input)
+      == refusal(2, "line 2: `baseline` goes before `outline`, not among an outline's corners")
+  })
+}
