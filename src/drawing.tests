@@ -93,6 +93,41 @@ test "a baseline is for the outlines that begin after it" {
   expect parse(file).map(outline => outline.baseline) == [0, -1_500_000, -1_500_000]
 }
 
+// What may follow an outline's first two corners. Reading drops a corner that's a repeat.
+table Step      | line: Str {
+  first_corner  | "0 0"
+  second_corner | "0 5"
+  third_corner  | "5 5"
+  join          | "join first"
+  comment       | "# 0 0"
+  empty         | ""
+}
+
+test "a baseline is in force for every corner below it, or the file is refused at its line" (
+  steps: [List<Step>; 2],
+) {
+  var lines: List<Text> = ["outline first", "0 0", "0 5"]
+  for i, more in steps {
+    lines += ["outline {i}", "join first", "0 0", "0 5"]
+    lines += more.map(step => "{step.line}")
+  }
+
+  for at in 0..=lines.size {
+    // Only the first of two is reported.
+    file = (lines[..at] + ["baseline 3", "baseline 7"] + lines[at..]).join("\n")
+    next =
+      lines[at..].first_where(line => line.starts_with("outline") or line.get(0) is some('0'..='9'))
+    if next is some(line) and not line.starts_with("outline") {
+      number = at + 1
+      expect parse(file) fails ParseError { line: number, .. }
+    } else {
+      above = lines[..at].count(line => line.starts_with("outline"))
+      expect parse(file).map(outline => outline.baseline)
+        == List.filled(above, 0) + List.filled(3 - above, 7_000_000)
+    }
+  }
+}
+
 test "an outline can join earlier ones, anywhere among its corners" {
   file = "outline join\n0 0\n1 1\noutline big  b\n0 0\n1 1\n"
     + "outline c\njoin\tbig  b \n0 0\njoin join\n1 1\njoin big  b"
