@@ -38,7 +38,7 @@
 - Only LF and CR end a line of a drawing. A comment goes on past a form feed or one of Unicode's line separators.
 - A corner that repeats the one before it, or a last corner that repeats the first, is dropped.
 - A name is the rest of its line, can't hold control characters, and is written to the CSV unchanged, apart from quoting. So a spreadsheet may take a name that begins with = for a formula.
-- A `baseline` line among an outline's corners doesn't end that outline, or change its baseline.
+- A `baseline` line is a mistake even if the only corner after it is a repeat that would be dropped. Of several in one outline, the first is reported. One after the last corner doesn't end the outline, so a `join` may still follow.
 - An outline may have several `join` lines. One that names its own outline is a mistake, since that isn't an earlier one.
 - A baseline that's exactly 0.000001 past an edge is allowed, and one that's exactly 0.000002 from the apex isn't.
 - With `--level`, every letter that leaves no gap is named, by its first outline. Refusals come in the file's order.

@@ -55,7 +55,7 @@ H,793.093272,-541.357102,799.193766,25.000000,-575.000000,0.000000
 
 **Letters.** Outlines are one letter if they touch or cross in the drawing, or one lies inside the other (even-odd, if it crosses itself). A line `join NAME` within an outline puts it in the letter of the earlier outline NAME. All these links chain. That has a limit: a border makes one letter of everything inside it, so those letters aren't set level one by one. Map the border separately.
 
-**Rows.** A line `baseline Y` sets the baseline for the outlines that begin after it, and until then it's 0. A letter takes the baseline of its first outline. Without `--level`, both kinds of line are checked and otherwise ignored.
+**Rows.** A line `baseline Y` sets the baseline for the outlines that begin after it, and until then it's 0. It goes before `outline`, and one between an `outline` line and that outline's last corner is a mistake in the file. A letter takes the baseline of its first outline. Without `--level`, both kinds of line are checked and otherwise ignored.
 
 ```
 baseline -400

@@ -39,6 +39,7 @@ pub table Problem | message: Str {
   repeated_name   | "an earlier outline has this name"
   too_few_corners | "this outline needs at least two different corners"
   bad_baseline    | "expected `baseline Y`, where Y is one number"
+  stray_baseline  | "`baseline` goes before `outline`, not among an outline's corners"
   early_join      | "a line `join NAME` has to come after a line `outline NAME`"
   unknown_join    | "a line `join NAME` has to name an earlier outline"
   empty           | "the file ends without any outline"
@@ -59,6 +60,9 @@ data Draft {
 
 pub fn parse(file: [u8]) -> List<Outline> {
   var drafts = Map<Text, Draft>(), current: Text? = none, baseline: Coordinate = 0, line = 0
+
+  // The first `baseline` line since the last heading. No corner may come after it.
+  var baseline_line: Int? = none
   text = with_lf_line_ends(file.strip_prefix("\u{feff}") else file)
   for bytes in text.split('\n') {
     line += 1
@@ -69,13 +73,21 @@ pub fn parse(file: [u8]) -> List<Outline> {
         if drafts.has(name) { fail ParseError { line, problem: :repeated_name } }
         drafts[name] = Draft { line, index: drafts.size, baseline }
         current = name
+        baseline_line = none
       }
       :corner(corner) => {
         name = current else fail ParseError { line, problem: :no_outline }
+        if baseline_line is some(stray) {
+          fail ParseError { line: stray, problem: :stray_baseline }
+        }
+
         edit draft = drafts.get(name) else panic("each heading adds a draft")
         draft.corners.push(corner)
       }
-      :baseline(y) => baseline = y
+      :baseline(y) => {
+        baseline = y
+        baseline_line = baseline_line else line
+      }
       :join(other) => {
         name = current else fail ParseError { line, problem: :early_join }
         earlier = drafts.get(other)?.index else fail ParseError { line, problem: :unknown_join }

@@ -88,7 +88,7 @@ test "each mistake is reported with its line" {
 }
 
 test "a baseline is for the outlines that begin after it" {
-  file = "outline a\n0 0\nbaseline 7\nbaseline -1.5000004\n1 1\n"
+  file = "outline a\n0 0\n1 1\nbaseline 7\nbaseline -1.5000004\n"
     + "outline b\n0 0\n1 1\noutline c\n0 0\n1 1\nbaseline 9"
   expect parse(file).map(outline => outline.baseline) == [0, -1_500_000, -1_500_000]
 }
@@ -119,7 +119,7 @@ test "a baseline is in force for every corner below it, or the file is refused a
       lines[at..].first_where(line => line.starts_with("outline") or line.get(0) is some('0'..='9'))
     if next is some(line) and not line.starts_with("outline") {
       number = at + 1
-      expect parse(file) fails ParseError { line: number, .. }
+      expect parse(file) fails ParseError { line: number, problem: :stray_baseline }
     } else {
       above = lines[..at].count(line => line.starts_with("outline"))
       expect parse(file).map(outline => outline.baseline)
