@@ -1141,3 +1141,15 @@ test "a baseline just after its outline's name is a mistake" with scenarios {
       == refusal(2, "line 2: `baseline` goes before `outline`, not among an outline's corners")
   })
 }
+
+const hotel: [u8] = embed "../examples/hotel.txt"
+
+test "whole numbers are refused at every tolerance under 1" with scenarios {
+  tolerance = each("0.76", "0.78", "0.79", "0.866", "0.86606", "0.99")
+  with_tool(() => {
+    for input in [hotel, stroke.bytes] {
+      run = run_command("{tower} --tolerance {tolerance} --decimals 0", input: input)
+      expect run == too_few_decimals(0)
+    }
+  })
+}
