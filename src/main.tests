@@ -1153,3 +1153,28 @@ test "whole numbers are refused at every tolerance under 1" with scenarios {
     }
   })
 }
+
+type Share = Int where 500 <= it <= 1500
+
+test "raising the tolerance never gets a sign refused, and the table says where refusals end" (
+  corner: (i8, i8),
+  decimals: Decimals,
+  thousandths: [Share; 4],
+  is_level: Bool,
+) with scenarios {
+  needed = [1.0, 0.1, 0.01, 0.001, 0.0001, 0.00002, 0.00001][decimals]
+  near = thousandths.map(share => needed * F64(share) / 1000.0)
+  tolerances = (near + [F64.from_bits(needed.bits() - 1), needed, 1e-5, 1e6]).sorted()
+  input = "outline A\n0 0\n{F64(corner.0) / 7.0} {F64(corner.1) / 7.0}\n0 50\n"
+  options = "{tower} --decimals {decimals} {if is_level { "--level" } else { "" }}"
+  with_tool(() => {
+    for tolerance in tolerances.filter(tolerance => tolerance >= 1e-5) {
+      run = run_command("{options} --tolerance {tolerance}", input: input)
+      if tolerance >= needed {
+        expect run.exit_code == 0 and rows_of("A", run).size >= 3
+      } else {
+        expect run == too_few_decimals(decimals)
+      }
+    }
+  })
+}

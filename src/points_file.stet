@@ -113,10 +113,8 @@ pub fn tolerance_for_splitting(
   claim if result is some(left) { left <= tolerance }
   claim if decimals == 6 { result == tolerance }
 
-  // A tolerance of one last place is always enough, and so is 0.00002 with five decimals.
-  claim if tolerance >= [1.0, 0.1, 0.01, 0.001, 0.0001, 0.00002, 0.00001][decimals] {
-    result is not none
-  }
+  // These are the figures in README.md's table, and nothing else decides.
+  claim (result is none) == (tolerance < [1.0, 0.1, 0.01, 0.001, 0.0001, 0.00002, 0.00001][decimals])
 
   if Tolerance.of(tolerance - max_shift(decimals)) is some(left) { return left }
 
