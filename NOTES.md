@@ -1,7 +1,7 @@
 # Notes
 
 ## Open questions about the spec
-- The ticket for `--decimals` doesn't mention the tolerance, but rounding moves a point by up to 0.87 of its last place, which can break rule 2. Rule 2 is kept: segments are split more finely to make room, and if there's no room, the command exits with 2, as it does for HOTEL with `--decimals 0 --tolerance 0.1`. Would you rather have those points anyway, with a warning?
+None.
 
 ## Rules that must always hold
 1. Every point is on the wall, and a length measured along the wall is the same as in my drawing.
@@ -17,6 +17,7 @@
 11. With `--decimals N`, every number in the points has exactly N decimals, and none is a negative zero.
 12. Without `--decimals`, I get the same points as before there was such an option.
 13. Every outline in my file is written, or nothing is, whatever its line ends.
+14. Raising the tolerance, within its limits, never gets a sign refused.
 
 ## Other rules
 - Standard output never takes the points into a file of outlines, even one that isn't this run's drawing, since a piped drawing can't be traced to its file. That's any file whose first word, after comments, is `outline` or `baseline`, even if it has mistakes, ends its lines with CR, or is in Latin-1 or in UTF-16 with a byte-order mark. With `> FILE`, though, the shell empties the file before the command starts.
@@ -46,6 +47,5 @@
 - A letter that laps itself doesn't collide with itself, and gets the warning. Another letter collides with it by lying inside any lap of an outline.
 - With `--level`, a sign's span is counted from its leftmost point to its rightmost, in any rows, with every whole turn that a foot goes around.
 - Rule 2 is about the points as they're written. The other rules about where points land hold before the rounding to `--decimals`, so letters that are closer than a last place may be written with the same numbers.
-- If the tolerance is too fine for the worst that rounding could do, the drawing's own points decide. It's refused unless each is written at least 0.00001 less than the tolerance from where six decimals would put it, in whatever direction.
 - A refusal for too few decimals comes after any other refusal, and without the warning about a full turn.
 - `--decimals` may have a sign or leading zeros, as in `+3` or `03`, but `3.0` is refused.

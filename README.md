@@ -109,7 +109,7 @@ H,807.72,-544.50,752.95,25.00,-575.00,0.00
 
 A number is rounded to millionths, and then to N decimals with a half going away from zero, so 1.005 is `1.01`. A zero has no minus sign. The drawing is still read and judged to millionths.
 
-Your tolerance holds for the points as they're written. Rounding can move a point by 0.87 of its last place, so segments are split more finely to make room, and you may get more rows than with six decimals. If the rounding leaves no room, as with `--decimals 0` above, nothing is written and the command exits with 2. Raise the decimals or the tolerance. These are always enough:
+Your tolerance holds for the points as they're written. Rounding can move a point by 0.87 of its last place, so segments are split more finely to make room, and you may get more rows than with six decimals. Whatever the drawing, a sign is refused for too few decimals exactly when the tolerance is less than the figure in this table. Nothing is written then, and the command exits with 2 and gives the tolerance that's needed.
 
 | Decimals | 0 | 1 | 2 | 3 | 4 | 5 | 6 |
 |-|-|-|-|-|-|-|-|
@@ -118,7 +118,7 @@ Your tolerance holds for the points as they're written. Rounding can move a poin
 ## How the error is bounded
 A flat line that passes the apex at a distance d becomes a curve whose curvature is d² / (s³ tan α), where s is the distance from the apex and α is the angle between the wall and its axis. A piece of length L whose curvature is at most k stays within kL²/8 of its chord everywhere, and any piece stays within L/2. Pieces are shortened until one of those is under the tolerance, less 0.000002 that's kept back for rounding to millionths.
 
-With fewer than six decimals, more is kept back first, since a chord moves as far as its ends may. That's 0.87 of a last place, or if the tolerance hasn't that much, enough for the furthest that this drawing's points move.
+With fewer than six decimals, more is kept back first, since a chord moves as far as its ends may. That's 0.87 of a last place.
 
 ## What's proved, and what's tested
 Each item says what's proved, for every input, and then where the proof stops. They share one gap: reading your options and outlines, handing them whole to the proved code, and printing its messages are only tested.
@@ -137,8 +137,8 @@ Each item says what's proved, for every input, and then where the proof stops. T
   - Only tested: where a point lands on the wall, the name and numbers in its row, that the rows reach the output, and that the sign is written just once.
 - **Decimals.** A number's text has exactly the decimals that you asked for, and is never a negative zero. Rounding from millionths gives the nearest such number, with a half going away from zero.
   - Only tested: rounding to millionths first, that the text spells the rounded number, that all six numbers in a row are written this way, and that six decimals give the same points as before there was an option.
-- **Room for rounding.** Segments are split for your tolerance, less an estimate of how far fewer decimals move a point. With six decimals, nothing is taken off. A tolerance that's at least the one in the table is never refused for too few decimals.
-  - Only tested: that the estimate is large enough, and so that the rounded points keep your tolerance. Below the table's figures, a sign may be refused even though there's room.
+- **Room for rounding.** Segments are split for your tolerance, less an estimate of how far fewer decimals move a point. With six decimals, nothing is taken off. There are too few decimals exactly when the tolerance is less than the table's figure.
+  - Only tested: that the estimate is large enough, and so that the rounded points keep your tolerance. Also that the message gives the right figure, and that nothing else refuses a sign for its tolerance.
 - **Writing.** No points are written unless the drawing was accepted, and their destination was looked at first. An ordinary file after `-o` is looked at again after the last point is made. It's replaced only if, both times, it was empty, or had the header as its first line and every later line was judged to be points. Another program could still change the file after the last look. If looking fails, nothing is written, except to a standard output that you aren't allowed to read. The command changes files in no other way.
   - Only tested: judging whether one line is empty, the header or a row, starting a look again if the file changes during it, recognizing a file of outlines behind standard output, and that names such as /dev/stdout don't replace a file.
 

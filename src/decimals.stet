@@ -1,6 +1,5 @@
 // How the numbers in the points are rounded and written. Once a number is in millionths, the rest
 // is done in whole numbers, since as a float 1.005 is a little less than half way to 1.01.
-import vectors { Vec3, vec3 }
 
 pub type Decimals = Int where 0 <= it <= 6, "has to be a whole number from 0 to 6"
 
@@ -26,16 +25,7 @@ pub fn fixed(number: F64, decimals: Decimals) -> Text {
   spell(round(to_millionths(number), decimals), decimals)
 }
 
-// Returns how far a point is written from where six decimals would put it.
-pub fn shift(point: Vec3<F64>, decimals: Decimals) -> F64 {
-  changes = [point.x, point.y, point.z].map(number => {
-    before = to_millionths(number)
-    F64(Int(round(before, decimals) - before))
-  })
-
-  vec3(changes[0], changes[1], changes[2]).length() / 1e6
-}
-
+// Returns how far a point may be written from where six decimals would put it.
 // Each of three coordinates may move by half a last place, and the root of 3 is under 1.7321.
 pub fn max_shift(decimals: Decimals) -> F64 { F64(last_place(decimals) / 2) * 1.7321e-6 }
 

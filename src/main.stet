@@ -188,11 +188,9 @@ fn run(options: Options) {
   }
 
   // Rounding gets its share of the user's tolerance, and what's written is split for the rest.
-  claim before points_file.tolerance_for_splitting(placed, tolerance, places) {
-    tolerance == options.tolerance
-      and places == options.decimals
-      and last lay_out returned accepted
-      and identical(accepted, placed)
+  // The drawing's own faults come first.
+  claim before points_file.tolerance_for_splitting(tolerance, places) {
+    tolerance == options.tolerance and places == options.decimals and lay_out returned _
   }
 
   claim before points_file.write(_, _, _, _) {
@@ -203,11 +201,7 @@ fn run(options: Options) {
     every points_file.tolerance_for_splitting returned left { left == tolerance }
   }
 
-  // Tracing it just to measure the rounding isn't enough.
-  claim if succeeds {
-    points_file.write returned _
-      and after points_file.tolerance_for_splitting returned _ { Layout.trace returned _ }
-  }
+  claim if succeeds { points_file.write returned _ and Layout.trace returned _ }
 
   claim before decimals.fixed(_, places) { places == options.decimals }
 
@@ -221,10 +215,12 @@ fn run(options: Options) {
   refuse_to_overwrite_work(destination)
 
   placed = lay_out(placed_wall, outlines, options.level)
-  left = points_file.tolerance_for_splitting(placed, options.tolerance, options.decimals)
-    else fail Failure.bad_input(
-      "--decimals {options.decimals} would round the points too far for --tolerance; raise one of them"
+  left = points_file.tolerance_for_splitting(options.tolerance, options.decimals) else {
+    needed = points_file.least_tolerance(options.decimals).without_exponent()
+    fail Failure.bad_input(
+      "--decimals {options.decimals} needs a --tolerance of at least {needed}; raise one of them"
     )
+  }
 
   if placed.goes_past_a_full_turn() {
     print_message(

@@ -917,10 +917,8 @@ test "the help gives --decimals" with scenarios {
 }
 
 fn too_few_decimals(decimals: Int) -> CommandResult {
-  refusal(
-    2,
-    "--decimals {decimals} would round the points too far for --tolerance; raise one of them",
-  )
+  needed = ["1", "0.1", "0.01", "0.001", "0.0001", "0.00002"][decimals]
+  refusal(2, "--decimals {decimals} needs a --tolerance of at least {needed}; raise one of them")
 }
 
 // Unsplit, this bar's chord is 4.98 from its curve, and 5.10 once its ends are rounded to whole
@@ -948,22 +946,25 @@ test "points that would be rounded past the tolerance are refused with 2" with s
   })
 }
 
-test "a fine tolerance isn't refused if these points keep it" with scenarios {
+test "a fine tolerance is refused even if these points would keep it" with scenarios {
   stdout = "{header}\nI,150,0,200,0,0,0\nI,120,0,240,50,0,50\nI,150,0,200,100,0,0\n"
 
   // This one's end is 0.25 further up the slope.
   longer = "outline I\n0 0\n0 50.25\n"
   with_tool(() => {
-    expect run_command("{cone} --tolerance 0.0001 --decimals 0 in") == CommandResult { stdout }
-    expect run_command("{cone} --tolerance 0.251 --decimals 0", input: longer).exit_code == 0
-    expect run_command("{cone} --tolerance 0.249 --decimals 0", input: longer)
+    expect run_command("{cone} --tolerance 1 --decimals 0 in") == CommandResult { stdout }
+    expect run_command("{cone} --tolerance 0.0001 --decimals 0 in") == too_few_decimals(0)
+    expect run_command("{cone} --tolerance {each("0.249", "0.251")} --decimals 0", input: longer)
       == too_few_decimals(0)
   })
 }
 
-test "a drawing's own faults are reported ahead of too few decimals" with scenarios {
+test "a drawing's own faults, and a file that's kept, are reported ahead of too few decimals"
+    with scenarios {
   with_tool(() => {
     expect run_command("{roof} --tolerance 0.1 --decimals 0", input: ring) == refusal(1, no_gap)
+    expect run_command("{roof} --tolerance 0.1 --decimals 0 -o in", input: stroke)
+      == refusal_to_overwrite("in")
   })
 }
 

@@ -2,7 +2,7 @@
 import csv
 import io
 import system
-import ./decimals { Decimals, fixed, max_shift, shift }
+import ./decimals { Decimals, fixed, max_shift }
 import ./drawing
 import ./layout { Layout, Point }
 import ./split { Tolerance }
@@ -93,46 +93,31 @@ fn is_row(line: [u8]) -> Bool {
     and cells[1..].all(cell => cell.to_float() is not none)
 }
 
-// A chord moves no further than its ends do when they're rounded, so that much of the tolerance is
-// kept back. Returns what's left for splitting the segments, or none if that's too little.
-pub fn tolerance_for_splitting(
-  placed: Layout,
-  tolerance: Tolerance,
-  decimals: Decimals,
-) -> Tolerance? {
-  // There's room for the most that any point can move, or for the most that these ones do.
-  claim if result is some(left) {
-    left <= tolerance - max_shift(decimals)
-      or (last largest_shift(measured, split_for, places) returned needed
-        and identical(measured, placed)
-        and split_for == left
-        and places == decimals
-        and left <= tolerance - needed)
-  }
+// Each leaves enough for splitting, however far the decimals move a point.
+pub table least_tolerance(decimals: Decimals) -> F64 {
+  0 => 1.0
+  1 => 0.1
+  2 => 0.01
+  3 => 0.001
+  4 => 0.0001
+  5 => 0.00002
+  6 => 0.00001
+}
 
+// A chord moves no further than its ends do when they're rounded, so that much of the tolerance is
+// kept back. Returns what's left for splitting the segments, or none if there are too few decimals.
+pub fn tolerance_for_splitting(tolerance: Tolerance, decimals: Decimals) -> Tolerance? {
+  // There's room for the most that any point can move.
+  claim if result is some(left) { left <= tolerance - max_shift(decimals) }
   claim if result is some(left) { left <= tolerance }
   claim if decimals == 6 { result == tolerance }
 
   // These are the figures in README.md's table, and nothing else decides.
-  claim (result is none) == (tolerance < [1.0, 0.1, 0.01, 0.001, 0.0001, 0.00002, 0.00001][decimals])
+  claim (result is none)
+    == (tolerance < [1.0, 0.1, 0.01, 0.001, 0.0001, 0.00002, 0.00001][decimals])
 
-  if Tolerance.of(tolerance - max_shift(decimals)) is some(left) { return left }
-
-  // There's no room for the worst, but these points may move less. Splitting more finely makes
-  // other points, which have to be measured in turn.
-  var kept_back = 0.0
-  loop {
-    left = try Tolerance.of(tolerance - kept_back)
-    needed = largest_shift(placed, left, decimals)
-    if needed <= kept_back { return left }
-    kept_back = needed
-  }
-}
-
-fn largest_shift(placed: Layout, tolerance: Tolerance, decimals: Decimals) -> F64 {
-  var largest = 0.0
-  placed.trace(tolerance, (_, point) => { largest = max(largest, shift(point.position, decimals)) })
-  largest
+  if tolerance < least_tolerance(decimals) { return none }
+  Tolerance.of(tolerance - max_shift(decimals))
 }
 
 pub fn write<E>(placed: Layout, tolerance: Tolerance, decimals: Decimals, add: fn([u8]) fails E) {

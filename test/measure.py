@@ -131,13 +131,13 @@ def fewer_decimals():
         places = rng.uniform(0.5, 3)
         tolerance = max(places / 10 ** decimals, 1e-5)
         run = site.run([Outline(corners)], tolerance, f"--decimals={decimals}")
-        has_room = tolerance >= 0.8661 / 10 ** decimals + 1e-5
+        has_room = tolerance >= [1, 0.1, 0.01, 0.001, 0.0001, 0.00002][decimals]
         outcomes.add((has_room, run.returncode))
         if run.returncode == 0:
             measure_rounded(site, corners, run.stdout, tolerance, decimals)
         else:
             assert run.stdout == "" and "--decimals" in run.stderr, (site, run.stderr)
-    assert outcomes == {(True, 0), (False, 0), (False, 2)}, outcomes
+    assert outcomes == {(True, 0), (False, 2)}, outcomes
 
 
 def measure_rounded(site, corners, points, tolerance, decimals):
