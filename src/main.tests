@@ -1179,3 +1179,38 @@ test "raising the tolerance never gets a sign refused, and the table says where 
     }
   })
 }
+
+test "an outline may be a millionth past the base, but not two" with scenarios {
+  options = "--base-radius 300 --top-radius 0 --height 400 --at-height 280 --tolerance 1"
+  stdout = """
+    outline,x,y,z,distance,flat_x,flat_y
+    a,300.000001,0.000000,-0.000001,0.000000,0.000000,-350.000001
+    a,84.000000,0.000000,288.000000,360.000001,0.000000,10.000000
+    a,300.000001,0.000000,-0.000001,720.000002,0.000000,-350.000001
+
+    """
+  with_tool(() => {
+    expect run_command(options, input: "outline a\n0 -350.000001\n0 10\n")
+      == CommandResult { stdout }
+    expect run_command(options, input: "outline a\n0 -350.000002\n0 10\n")
+      == refusal(1, "outline \"a\" runs 0.000002 past the base of the wall")
+  })
+}
+
+test "a baseline may be a millionth past the top, but not two" with scenarios {
+  options =
+    "--base-radius 2048.2 --top-radius 2018.2 --height 40 --at-height 20 --tolerance 1 --level"
+  stdout = """
+    outline,x,y,z,distance,flat_x,flat_y
+    a,2033.200000,0.000000,20.000000,0.000000,0.000000,0.000000
+    a,2021.200000,0.000000,36.000000,20.000000,0.000000,20.000000
+    a,2033.200000,0.000000,20.000000,40.000000,0.000000,0.000000
+
+    """
+  with_tool(() => {
+    expect run_command(options, input: "baseline 25.000001\noutline a\n0 0\n0 20\n")
+      == CommandResult { stdout }
+    expect run_command(options, input: "baseline 25.000002\noutline a\n0 0\n0 20\n")
+      == refusal(1, "outline \"a\" is in a letter whose baseline is past the top of the wall")
+  })
+}
