@@ -89,3 +89,70 @@ test "an outline is accepted or rejected as a plain model says" (
       expect distance > 1e-6 and distance.is_near(survey.past_base, 1e-7)
   }
 }
+
+// On these slopes, lengths that are whole millionths across and up are whole along the wall too.
+table Slope      | across: Int | up: Int   | along: Int {
+  steep          | 3           | 4         | 5
+  shallow        | 24          | 7         | 25
+  nearly_upright | 2001        | 2_002_000 | 2_002_001
+  nearly_flat    | 2_002_000   | 2001      | 2_002_001
+}
+
+type Exponent = Int where 1 <= it <= 11
+type Mantissa = Int where 0 <= it < 1_000_000_000_000
+
+// A length in millionths, of any order of size up to half the limit.
+data Length { digits: Mantissa, exponent: Exponent }
+
+fn Length.millionths(self) -> Int { 10 + @digits * 7919 % (5 * (10).pow(@exponent) - 10) }
+
+fn units(count: Int) -> F64 { F64(count) / 1e6 }
+
+test "on any wall, a millionth past an edge is allowed and two millionths aren't" (
+  slope: Slope,
+  slant: Length,
+  least_radius: Length,
+  placing: Mantissa,
+  widens: Bool,
+  is_turned: Bool,
+) {
+  steps = slant.millionths().ceil_div(slope.along)
+  steps_up = placing % (steps + 1)
+  narrow = units(least_radius.millionths())
+  wide = units(least_radius.millionths() + slope.across * steps)
+  (base_radius, top_radius) = if widens { (narrow, wide) } else { (wide, narrow) }
+  cone = Cone { base_radius, top_radius, height: units(slope.up * steps) }
+  height = units(slope.up * steps_up)
+  upright = Wall(cone, Placement { height })
+  placed = Wall(cone, Placement { height, rotation: if is_turned { 90.0 } else { 0.0 } })
+
+  top = slope.along * (steps - steps_up)
+  base = -slope.along * steps_up
+  middle = (top + base) / 2
+  for (edge, outward, name) in [(top, 1, "top"), (base, -1, "base")] {
+    for past in [-1, 0, 1, 2, 3] {
+      y = edge + outward * past
+      stroke = stroke_between(middle, y, is_turned: false)
+      on_middle = vec2(0.0, units(middle))
+      objections = [
+        objection_to(placed, stroke_between(middle, y, is_turned)),
+        level_objection_to(upright, stroke, on_middle),
+        level_objection_to(upright, stroke_between(middle, middle + 1, false), vec2(0.0, units(y))),
+      ]
+      for objection in objections {
+        expect (objection is none) == (past <= 1)
+        if objection is some(found) {
+          expect Rejection { name: "I", objection: found }.message().contains("past the {name}")
+        }
+      }
+    }
+  }
+}
+
+// It goes straight up the slope, once the drawing is turned a quarter counterclockwise or not at
+// all.
+fn stroke_between(from: Int, to: Int, is_turned: Bool) -> Outline {
+  ends: List<Int> = [from, to]
+  corners = ends.map(at => if is_turned { Corner { x: at, y: 0 } } else { Corner { x: 0, y: at } })
+  Outline { name: "I", corners }
+}

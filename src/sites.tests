@@ -126,7 +126,7 @@ pub fn Survey.may_be_accepted(self) -> Bool {
 }
 
 pub fn Survey.may_be_rejected(self) -> Bool {
-  @to_apex < 4e-6 or @turns_around_apex > 1.0 - 1e-14 or max(@past_top, @past_base) > 0.9e-6
+  @to_apex < 4e-6 or @turns_around_apex > 1.0 - 1e-14 or max(@past_top, @past_base) > 1.1e-6
 }
 
 pub fn outline_text(name: Str, corners: [Vec2<F64>]) -> Text {
