@@ -1,7 +1,7 @@
 # Notes
 
 ## Open questions about the spec
-None.
+- The allowance at the wall's edges can still be misjudged for a corner that's more than 60,000 times the square root of the slope's length to the side of its origin, such as 380 m along a wall that's 40 mm high. There it matters that a float can't hold a radius such as 2048.2 exactly. Subtracting the radii exactly would mend that, but would now and then change the last digit of an ordinary sign's points, so rule 12 is kept instead. Would you rather have the exact edge?
 
 ## Rules that must always hold
 1. Every point is on the wall, and a length measured along the wall is the same as in my drawing.
@@ -29,7 +29,7 @@ None.
 - A file after `-o` that the user may not read isn't replaced, since it could be a drawing. The command exits with 3.
 - A cylinder has no apex and is refused, as is any wall whose radii differ by less than a millionth of its height. That's exact for lengths given to millionths. With finer ones, rounding decides a wall that's right at the limit.
 - A spiral of a full turn encloses the apex, as does a G whose bar hides its opening. A C doesn't, if there's a straight way out, however narrow.
-- An outline may reach the wall's edge, and pass it by up to 0.000001 for rounding.
+- An outline's or a baseline's distance past an edge is measured along the slope, once its coordinates are rounded to millionths.
 - An outline gets one reason for its rejection: the apex first, then the top, then the base.
 - A drawing may go on around the back of the wall. If it spans more than a full turn, it's written with a warning that it may overlap itself.
 - An outline's short way around the apex is the side that its middle is on. Straight behind the apex both ways are short, and it goes to a side on which the drawing fits.
@@ -41,7 +41,7 @@ None.
 - A name is the rest of its line, can't hold control characters, and is written to the CSV unchanged, apart from quoting. So a spreadsheet may take a name that begins with = for a formula.
 - A `baseline` line is a mistake even if the only corner after it is a repeat that would be dropped. Of several in one outline, the first is reported. One after the last corner doesn't end the outline, so a `join` may still follow.
 - An outline may have several `join` lines. One that names its own outline is a mistake, since that isn't an earlier one.
-- A baseline that's exactly 0.000001 past an edge is allowed, and one that's exactly 0.000002 from the apex isn't.
+- A baseline that's exactly 0.000002 from the apex is rejected.
 - With `--level`, every letter that leaves no gap is named, by its first outline. Refusals come in the file's order.
 - Letters collide if they come within 0.000004 of each other along the wall.
 - A letter that laps itself doesn't collide with itself, and gets the warning. Another letter collides with it by lying inside any lap of an outline.

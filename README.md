@@ -72,7 +72,7 @@ join i
 
 **Refusals.** Nothing is written if any of these applies. The first that does is reported, for the whole sign.
 
-1. An outline is rejected for the apex, the top or the base, where its letter now stands. Ahead of those, it's rejected if its letter's baseline is more than 0.000001 past the top or base, or within 0.000002 of the apex.
+1. An outline is rejected for the apex, the top or the base, where its letter now stands. Ahead of those, it's rejected if its letter's baseline is past the top or base, or within 0.000002 of the apex.
 2. A letter by itself leaves no gap around the apex. Separate letters may ring the wall.
 3. Letters collide: on the wall, an outline of one touches, crosses or lies inside an outline of another. Upright letters lean together toward the apex, and a long row can meet itself around the back. The true curves are judged, whatever the tolerance, and letters under 0.00001 apart may be refused too. Each is named by its first outline.
 
@@ -82,6 +82,8 @@ A traced sign with 200 letters of 5,000 corners each takes a few seconds. Letter
 They go to standard output, or to the file after `-o`. Each outline's rows are in order, include every corner, and end at its first point again. `distance` is measured along the outline on the wall, and `flat_x` and `flat_y` are the same point in the drawing.
 
 An outline that touches, crosses or encloses the apex, or runs past the wall's top or base, is rejected by name, and then nothing is written. Without `--level`, a drawing is also refused if its outlines together leave no empty wedge about the apex, since any slit would tear it. Map such a drawing in parts.
+
+An outline or a baseline may be up to 0.000001 past the top or base, and is rejected at 0.000002 or more. Between those, it may go either way. NOTES.md gives a limit to that, for signs that are hundreds of meters long.
 
 `-o` replaces an existing file only if it's empty or holds earlier points, with any number of decimals. That is, its first line is exactly the header, which may have a UTF-8 byte-order mark before it, and every later line is empty, the header again, or a CSV row of a name and six numbers. Lines may end with LF or CR LF. Any other file, such as one with a note, an extra column or a missing one, is left as it was. The command also refuses to send standard output into a file of outlines.
 
@@ -125,8 +127,8 @@ Each item says what's proved, for every input, and then where the proof stops. T
 
 - **The apex.** An outline is said to touch the apex exactly when some point of it, corner or not, is within 0.000002 of the apex in both x and y. Otherwise it's said to enclose the apex exactly when every straight way out from the apex meets it.
   - Only tested: working out where the apex is in the drawing.
-- **Acceptance.** Without `--level`, an outline is rejected exactly when it touches or encloses the apex, or is measured as more than 0.000001 past the top or base. Each such outline is named, no other is, and the reason is the first that applies. A drawing is accepted exactly when no outline is rejected and some straight way out from the apex misses them all. It may still be refused for too few decimals.
-  - Only tested: measuring how far an outline is past the top or base.
+- **Acceptance.** Without `--level`, an outline is rejected exactly when it touches or encloses the apex, or is measured as more than 0.0000015 past the top or base. Each such outline is named, no other is, and the reason is the first that applies. A drawing is accepted exactly when no outline is rejected and some straight way out from the apex misses them all. It may still be refused for too few decimals.
+  - Only tested: measuring how far an outline is past the top or base, and so that 0.000001 is allowed and 0.000002 isn't.
 - **Letters.** Every outline is in a letter, along with each outline that it joins. Two segments that are compared are said to meet exactly when they share a point.
   - Only tested: that outlines which touch, cross or lie inside each other become one letter, that unlinked ones stay apart, and finding a letter's foot.
 - **Level lettering.** Outlines are rejected and named as above, but where their letter stands, and also if its baseline is judged to be off the wall or at the apex. A sign is accepted only if no outline was rejected and the search for collisions found none. Every outline is then placed, unchanged, from its letter's foot.

@@ -5,10 +5,7 @@ import ./bearings { Direction }
 import ./drawing { Corner, Outline, millionths }
 import ./gaps
 import ./split { Segment }
-import ./wall { BaselineFault, Wall }
-
-// An outline that ends right at the wall's edge may be this far past it after rounding.
-const edge_allowance = 1e-6
+import ./wall { BaselineFault, Wall, edge_allowance }
 
 pub type Objection =
   | baseline(BaselineFault)
@@ -140,9 +137,9 @@ fn overhang(wall: Wall, outline: Outline) -> Objection? {
 
   var past_top = 0.0, past_base = 0.0
   for i in 0..outline.corners.size {
-    invariant (past_top <= 1e-6)
+    invariant (past_top <= 1.5e-6)
       == every j in 0..i { stays_below_top(wall, segment_of(wall, outline, j)) }
-    invariant (past_base <= 1e-6)
+    invariant (past_base <= 1.5e-6)
       == every j in 0..i { stays_above_base(wall, segment_of(wall, outline, j)) }
 
     segment = segment_of(wall, outline, i)
@@ -159,7 +156,7 @@ fn overhang(wall: Wall, outline: Outline) -> Objection? {
 }
 
 fn furthest(a: F64, b: F64, c: F64) -> F64 {
-  claim (result <= 1e-6) == (a <= 1e-6 and b <= 1e-6 and c <= 1e-6)
+  claim (result <= 1.5e-6) == (a <= 1.5e-6 and b <= 1.5e-6 and c <= 1.5e-6)
 
   max(max(a, b), c)
 }
@@ -248,9 +245,10 @@ spec fn is_above_base(wall: Wall, outline: Outline) -> Bool {
 }
 
 spec fn stays_below_top(wall: Wall, segment: Segment) -> Bool {
-  wall.past_top(segment.point(0.0)) <= 1e-6 and wall.past_top(segment.nearest_to_apex()) <= 1e-6
+  wall.past_top(segment.point(0.0)) <= 1.5e-6 and wall.past_top(segment.nearest_to_apex()) <= 1.5e-6
 }
 
 spec fn stays_above_base(wall: Wall, segment: Segment) -> Bool {
-  wall.past_base(segment.point(0.0)) <= 1e-6 and wall.past_base(segment.nearest_to_apex()) <= 1e-6
+  wall.past_base(segment.point(0.0)) <= 1.5e-6
+    and wall.past_base(segment.nearest_to_apex()) <= 1.5e-6
 }

@@ -122,7 +122,7 @@ pub fn Site.survey(self, corners: [Vec2<F64>]) -> Survey {
 
 // Only within a few millionths of a limit do both of these hold, and either answer will do.
 pub fn Survey.may_be_accepted(self) -> Bool {
-  @to_apex > 1e-6 and @turns_around_apex < 1.0 - 1e-14 and max(@past_top, @past_base) < 1.1e-6
+  @to_apex > 1e-6 and @turns_around_apex < 1.0 - 1e-14 and max(@past_top, @past_base) < 1.9e-6
 }
 
 pub fn Survey.may_be_rejected(self) -> Bool {

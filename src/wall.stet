@@ -11,6 +11,10 @@ pub type Distance = F64 where 0.0 <= it <= 1e6, "has to be from 0 to 1000000"
 pub type Height = F64 where 1e-6 <= it <= 1e6, "has to be from 0.000001 to 1000000"
 pub type Degrees = F64 where -360.0 <= it <= 360.0, "has to be from -360 to 360"
 
+// An outline or a baseline may be one millionth past an edge, but not two. A drawing is often right
+// at one of those, so the limit is halfway between, where the rounding of floats doesn't decide it.
+pub const edge_allowance = 1.5e-6
+
 pub data Cone { base_radius: Distance, top_radius: Distance, height: Height }
 
 pub data Placement {
@@ -97,10 +101,11 @@ pub fn Wall.new(cone: Cone, placement: Placement) -> Wall {
 
 // Judges the level circle that's this far up the slope from the origin.
 pub fn Wall.baseline_fault(self, climb: F64) -> BaselineFault? {
-  // A baseline can be given right at a limit, and the rounding of floats mustn't decide that.
+  if climb - @climb_to_top() > edge_allowance { return :past_top }
+  if @climb_to_base() - climb > edge_allowance { return :past_base }
+
+  // A baseline can be given right at this limit, and the rounding of floats mustn't decide that.
   slack = 1e-15 * @height / @cosine
-  if climb - @climb_to_top() > 1e-6 + slack { return :past_top }
-  if @climb_to_base() - climb > 1e-6 + slack { return :past_base }
   if @apex_distance - @apex_side * climb <= 2e-6 + slack { return :at_apex }
   none
 }
