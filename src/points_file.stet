@@ -64,9 +64,6 @@ fn buffer_line(edit reader: io.Reader) -> Size {
 
   var searched: Size = 0
   while reader.fill(searched + 1) > searched {
-    invariant reader.name == old reader.name
-      and reader.end == old reader.end
-      and reader.position() == (old reader).position()
     invariant searched <= reader.buffered().size
       and every i in 0..searched { reader.buffered()[i] != '\n' }
 
