@@ -359,7 +359,32 @@ table Scrap    | text: Str {
   column       | ",notes"
 }
 
-test "a file is replaced only if it's empty or its first line is the header" (
+// A plain model of a row, which doesn't use the CSV library.
+fn is_row_by_hand(line: Str) -> Bool {
+  // A comma is inside a cell if an odd number of quotes come before it.
+  var cells = List<Text>()
+  for part in line.split(',') {
+    if cells.last() is some(open) and open.count("\"") % 2 == 1 {
+      cells[cells.size - 1] += ",{part}"
+    } else {
+      cells.push(part)
+    }
+  }
+
+  values = cells.filter_map(cell => unquoted(cell))
+  if cells.size != 7 or values.size != 7 or values[0].trim().is_empty() { return false }
+  not values[0].chars.any(c => c.is_unsafe_to_print())
+    and values[1..].all(value => value.to_float() is not none)
+}
+
+// Returns none if a quote is out of place.
+fn unquoted(cell: Str) -> Text? {
+  if not cell.has('"') { return "{cell}" }
+  inner = try (try cell.strip_prefix("\"")).strip_suffix("\"")
+  if inner.replace("\"\"", "").has('"') { none } else { inner.replace("\"\"", "\"") }
+}
+
+test "a file is replaced just if it's empty, or is the header and then only points" (
   scraps: [Scrap?; 4],
   rest: List<u8>?,
 ) with scenarios {
@@ -371,10 +396,12 @@ test "a file is replaced only if it's empty or its first line is the header" (
     .split('\n')
     .map(line => "{line}")
   has_header = lines[0] == header or lines[0] == "<mark>{header}"
+  has_only_points = file.utf8() is not none
+    and lines[1..].all(line => line == "" or line == header or is_row_by_hand(line))
   with_tool(() => {
     write_file("art", file)
     run = run_command("{cone} --tolerance 1 -o art", input: stroke)
-    if file.is_empty() or (has_header and lines[1..].all(line => line == "" or line == header)) {
+    if file.is_empty() or (has_header and has_only_points) {
       expect run == CommandResult {} and read_file("art") == stroke_points
     } else {
       expect read_file_bytes("art") == file
