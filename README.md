@@ -83,7 +83,7 @@ They go to standard output, or to the file after `-o`. Each outline's rows are i
 
 An outline that touches, crosses or encloses the apex, or runs past the wall's top or base, is rejected by name, and then nothing is written. Without `--level`, a drawing is also refused if its outlines together leave no empty wedge about the apex, since any slit would tear it. Map such a drawing in parts.
 
-An outline or a baseline may be up to 0.000001 past the top or base, and is rejected at 0.000002 or more. Between those, it may go either way. NOTES.md gives a limit to that, for signs that are hundreds of meters long.
+An outline or a baseline may be up to 0.000001 past the top or base, and is rejected at 0.000002 or more. Between those, it may go either way. NOTES.md gives a limit to that, for a very long sign on a very low wall.
 
 `-o` replaces an existing file only if it's empty or holds earlier points, with any number of decimals. That is, its first line is exactly the header, which may have a UTF-8 byte-order mark before it, and every later line is empty, the header again, or a CSV row of a name and six numbers. Lines may end with LF or CR LF. Any other file, such as one with a note, an extra column or a missing one, is left as it was. The command also refuses to send standard output into a file of outlines.
 
@@ -140,8 +140,8 @@ Each item says what's proved, for every input, and then where the proof stops. T
 - **Decimals.** A number's text has exactly the decimals that you asked for, and is never a negative zero. Rounding from millionths gives the nearest such number, with a half going away from zero.
   - Only tested: rounding to millionths first, that the text spells the rounded number, that all six numbers in a row are written this way, and that six decimals give the same points as before there was an option.
 - **Room for rounding.** Segments are split for your tolerance, less an estimate of how far fewer decimals move a point. With six decimals, nothing is taken off. There are too few decimals exactly when the tolerance is less than the table's figure.
-  - Only tested: that the estimate is large enough, and so that the rounded points keep your tolerance. Also that the message gives the right figure, and that nothing else refuses a sign for its tolerance.
-- **Writing.** No points are written unless the drawing was accepted, and their destination was looked at first. An ordinary file after `-o` is looked at again after the last point is made. It's replaced only if, both times, it was empty, or had the header as its first line and every later line was judged to be points. Another program could still change the file after the last look. If looking fails, nothing is written, except to a standard output that you aren't allowed to read. The command changes files in no other way.
+  - Only tested: that the estimate is large enough, and so that the rounded points keep your tolerance. Also that the message gives the right figure, and that nothing else refuses a sign for its tolerance, so that raising it never gets one refused.
+- **Writing.** No points are written unless the drawing was accepted, and their destination was looked at first. An ordinary file after `-o` is looked at again after the last point is made. It's replaced only if, both times, it was empty, or had the header as its first line and every later line was judged to be points. Another program could still change the file after the last look. If the destination can't be looked at, nothing is written, except to a standard output that you aren't allowed to read. The command changes files in no other way.
   - Only tested: judging whether one line is empty, the header or a row, starting a look again if the file changes during it, recognizing a file of outlines behind standard output, and that names such as /dev/stdout don't replace a file.
 
 Checked on every run: that no two corners in a row are the same, and that the wall's and each segment's measurements are in the ranges that the proofs assume. The proofs don't rule out a panic.

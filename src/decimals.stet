@@ -25,8 +25,8 @@ pub fn fixed(number: F64, decimals: Decimals) -> Text {
   spell(round(to_millionths(number), decimals), decimals)
 }
 
-// Returns how far a point may be written from where six decimals would put it.
-// Each of three coordinates may move by half a last place, and the root of 3 is under 1.7321.
+// Returns how far a point may be written from where six decimals would put it. Each of three
+// coordinates may move by half a last place, and the root of 3 is under 1.7321.
 pub fn max_shift(decimals: Decimals) -> F64 { F64(last_place(decimals) / 2) * 1.7321e-6 }
 
 // The fraction is scaled by itself, so that a large number keeps its last digits.
