@@ -14,11 +14,13 @@ H,807.721798,-544.504187,752.951234,25.000000,-575.000000,0.000000
 ```
 
 ## The wall and the placement
-The wall stands on z = 0, around the z axis. It may narrow or widen upward, and either radius may be 0. Use one unit for every length, such as millimeters. Lengths go up to 1000000, and the tolerance down to 0.00001.
+The wall stands on z = 0, around the z axis. It may narrow or widen upward, and either radius may be 0. A cylinder has no apex and is refused, as is any wall whose radii differ by less than a millionth of its height. Use one unit for every length, such as millimeters. Lengths go up to 1000000, and the tolerance down to 0.00001.
 
 The drawing's origin lands at `--at-height`, and `--azimuth` degrees around from the x axis toward the y axis. There the drawing's x is to the reader's right, and its y goes straight up the slope. `--rotate` turns the drawing counterclockwise, and `--inside` is for a reader inside the wall.
 
 The drawing lies on the wall as a sheet of paper would. So a straight baseline doesn't stay level: its ends curve away from the apex. `--level`, below, keeps it level.
+
+A drawing may go on around the back of the wall. If it spans more than a full turn, it's written with a warning that it may overlap itself.
 
 If the drawing fits in one turn of the wall with every outline going the short way around the apex, every outline goes that way. So within the wall's fan, each lands where it does by itself. Any other drawing is slit in its widest empty wedge about the apex, which keeps neighbors together.
 
@@ -83,7 +85,7 @@ They go to standard output, or to the file after `-o`. Each outline's rows are i
 
 An outline that touches, crosses or encloses the apex, or runs past the wall's top or base, is rejected by name, and then nothing is written. Without `--level`, a drawing is also refused if its outlines together leave no empty wedge about the apex, since any slit would tear it. Map such a drawing in parts.
 
-An outline or a baseline may be up to 0.000001 past the top or base, and is rejected at 0.000002 or more. Between those, it may go either way. NOTES.md gives a limit to that, for a very long sign on a very low wall.
+An outline or a baseline may be up to 0.000001 past the top or base, and is rejected at 0.000002 or more. Between those, it may go either way. That has a limit, far around a very low wall. The edge can be misjudged for a corner that's more than 60,000 times the square root of the slope's length to the side of its origin, such as 380 m along a wall that's 40 mm high. There it matters that a float can't hold a radius such as 2048.2 exactly.
 
 `-o` replaces an existing file only if it's empty or holds earlier points, with any number of decimals. That is, its first line is exactly the header, which may have a UTF-8 byte-order mark before it, and every later line is empty, the header again, or a CSV row of a name and six numbers. Lines may end with LF or CR LF. Any other file, such as one with a note, an extra column or a missing one, is left as it was. The command also refuses to send standard output into a file of outlines.
 
