@@ -743,6 +743,8 @@ test "level lettering can't be rotated" with scenarios {
   with_tool(() => {
     expect run_level("{roof} --rotate {each("1e-9", "-90", "360")}", stroke)
       == refusal(2, "with --level, --rotate has to be 0")
+    expect run_level("{tower} --rotate 5", stroke)
+      == refusal(2, "with --level, --rotate has to be 0")
     expect run_level("{roof} --rotate {each("0", "-0")}", stroke).exit_code == 0
   })
 }
@@ -1239,5 +1241,104 @@ test "a baseline may be a millionth past the top, but not two" with scenarios {
       == CommandResult { stdout }
     expect run_command(options, input: "baseline 25.000002\noutline a\n0 0\n0 20\n")
       == refusal(1, "outline \"a\" is in a letter whose baseline is past the top of the wall")
+  })
+}
+
+test "a segment that crosses the apex is rejected, though its corners are well clear"
+    with scenarios {
+  input = "{stroke}outline crossbar\n-100 250\n100 250\n"
+  reason = "touches or crosses the apex, on its segment from (-100, 250) to (100, 250)"
+  with_tool(() => {
+    expect run_command("{cone} --tolerance 200", input: input)
+      == refusal(1, "outline \"crossbar\" {reason}")
+  })
+}
+
+test "a segment that passes the top is rejected, though its corners are on the wall"
+    with scenarios {
+  options = "--base-radius 450 --top-radius 150 --height 400 --at-height 200 --tolerance 200"
+  with_tool(() => {
+    expect run_command(options, input: "outline bar\n-200 260.5\n200 260.5\n")
+      == refusal(1, "outline \"bar\" runs 10.5 past the top of the wall")
+  })
+}
+
+test "the placement's options combine, and a byte-order mark and repeated corners are dropped"
+    with scenarios {
+  input = "\u{feff}outline A\n0 0\n200 0\n200 0\n100 300\n0 0\n"
+  stdout = """
+    outline,x,y,z,distance,flat_x,flat_y
+    A,678.822510,678.822510,800.000000,0.000000,0.000000,0.000000
+    A,769.921185,526.263552,891.352637,200.000000,200.000000,0.000000
+    A,569.585594,659.170545,1096.106912,516.227766,100.000000,300.000000
+    A,678.822510,678.822510,800.000000,832.455532,0.000000,0.000000
+
+    """
+  with_tool(() => {
+    expect run_command("{tower} --tolerance 200 --azimuth 45 --rotate 30 --inside", input: input)
+      == CommandResult { stdout }
+  })
+}
+
+test "a segment that laps the wall ends on its second lap" with scenarios {
+  options = "--base-radius 50 --top-radius 40 --height 400 --at-height 200 --tolerance 200"
+  stdout = """
+    outline,x,y,z,distance,flat_x,flat_y
+    belt,45.000000,0.000000,200.000000,0.000000,0.000000,0.000000
+    belt,43.264098,14.471789,175.186644,300.000000,300.000000,0.000000
+    belt,45.000000,0.000000,200.000000,600.000000,0.000000,0.000000
+
+    """
+  with_tool(() => {
+    expect run_command(options, input: "outline belt\n0 0\n300 0\n")
+      == CommandResult { stdout, stderr: laps_the_wall }
+  })
+}
+
+test "an underline that touches the letters makes one letter of them" with scenarios {
+  input = "outline I\n-300 0\n-300 200\noutline J\n300 0\n300 200\n"
+    + "outline underline\n-300 0\n300 0\n"
+  stdout = """
+    outline,x,y,z,distance,flat_x,flat_y
+    I,917.428175,-295.561730,787.124527,0.000000,-300.000000,0.000000
+    I,857.307670,-294.984603,977.873528,200.000000,-300.000000,200.000000
+    I,917.428175,-295.561730,787.124527,400.000000,-300.000000,0.000000
+    J,917.428175,295.561730,787.124527,0.000000,300.000000,0.000000
+    J,857.307670,294.984603,977.873528,200.000000,300.000000,200.000000
+    J,917.428175,295.561730,787.124527,400.000000,300.000000,0.000000
+    underline,917.428175,-295.561730,787.124527,0.000000,-300.000000,0.000000
+    underline,917.428175,295.561730,787.124527,600.000000,300.000000,0.000000
+    underline,917.428175,-295.561730,787.124527,1200.000000,-300.000000,0.000000
+
+    """
+  with_tool(() => {
+    expect run_command("{tower} --tolerance 400 --level", input: input) == CommandResult { stdout }
+  })
+}
+
+test "a baseline carries on into a drawing that's appended to the file" with scenarios {
+  first = "baseline -400\noutline a\n-600 -400\n-600 -200\n"
+  second = "# The second drawing begins here.\noutline b\n600 0\n600 200\n"
+  stdout = """
+    outline,x,y,z,distance,flat_x,flat_y
+    a,911.790442,-569.326247,416.869486,0.000000,-600.000000,-400.000000
+    a,863.043300,-538.888302,608.434743,200.000000,-600.000000,-200.000000
+    a,911.790442,-569.326247,416.869486,400.000000,-600.000000,-400.000000
+    b,814.296159,508.450358,800.000000,0.000000,600.000000,0.000000
+    b,765.549017,478.012413,991.565257,200.000000,600.000000,200.000000
+    b,814.296159,508.450358,800.000000,400.000000,600.000000,0.000000
+
+    """
+  with_tool(() => {
+    expect run_level(tower, first + second) == CommandResult { stdout }
+  })
+}
+
+test "the file of outlines isn't overwritten under another name" with scenarios {
+  with_tool(() => {
+    write_file("sign.txt", stroke)
+    expect run_command("{tower} --tolerance 200 -o ./sign.txt sign.txt")
+      == refusal(2, "the points would overwrite \"./sign.txt\", which is the file of outlines")
+    expect read_file("sign.txt") == stroke
   })
 }
