@@ -3,10 +3,10 @@ import cli
 import io
 import system
 import ./decimals { Decimals }
+import ./destination { Destination }
 import ./drawing { Outline }
 import ./layout { Layout }
 import ./points_file
-import ./recognition
 import ./split { Tolerance }
 import ./wall { Cone, Degrees, Distance, Height, Placement, Wall }
 
@@ -15,7 +15,7 @@ claim before io.save_or_print(_, _) { lay_out returned _ }
 
 // Nor is it written to a place that wasn't first found to hold nothing that must be kept.
 claim before io.save_or_print(out, _) {
-  last would_overwrite_work(checked) returned false and identical(checked, out)
+  last Destination.check_contents(checked) returned _ and identical(checked, Destination.of(out))
 }
 
 // There's no other way to change a file, or to print anything but the help.
@@ -54,16 +54,12 @@ Options is cli.Cli {
   out as "-o --out FILE"
 }
 
-// These are written where they stand and never replaced, even if the shell has sent them to a file.
-const standard_streams: List<Text> = [
-  "/dev/stdout", "/dev/fd/1", "/proc/self/fd/1", "/dev/stderr", "/dev/fd/2", "/proc/self/fd/2",
-]
-
-type Failure = bad_input(Text) | write_failed(Text)
+// An option or the file of outlines is wrong.
+data BadInput { message: Text }
 
 fn place_wall(options: Options) -> Wall {
   if options.level and options.rotate != 0.0 {
-    fail Failure.bad_input("with --level, --rotate has to be 0")
+    fail BadInput { message: "with --level, --rotate has to be 0" }
   }
 
   cone = Cone {
@@ -79,94 +75,14 @@ fn place_wall(options: Options) -> Wall {
     is_inside: options.inside,
   }
 
-  Wall(cone, placement) catch mistake { fail Failure.bad_input(mistake.message) }
+  Wall(cone, placement) catch mistake { fail BadInput { message: mistake.message } }
 }
 
 fn read_outlines(file: Path?) -> List<Outline> {
-  bytes = io.reader_or_stdin(file).read_all() catch e { fail Failure.bad_input("{e}") }
-  drawing.parse(bytes) catch e { fail Failure.bad_input("line {e.line}: {e.problem.message}") }
-}
-
-fn refuse_to_overwrite(file: Path, out: Path) {
-  is_same = io.is_same_file(file, out) catch e { fail Failure.bad_input("{e}") }
-  if is_same {
-    fail Failure.bad_input("the points would overwrite \"{out}\", which is the file of outlines")
+  bytes = io.reader_or_stdin(file).read_all() catch e { fail BadInput { message: "{e}" } }
+  drawing.parse(bytes) catch e {
+    fail BadInput { message: "line {e.line}: {e.problem.message}" }
   }
-}
-
-// A drawing that comes through standard input has no name to compare, and after a pipe there's no
-// telling which file it came from. So this goes by what's in the file that the points would go to.
-fn must_be_kept(out: Path?) -> Bool {
-  // An ordinary file after -o is kept unless it's empty or holds earlier points.
-  claim every contents: List<u8> {
-    if succeeds and out is some(file) and is_ordinary_file_with(file, contents) {
-      result == not (contents.size == 0 or points_file.is_earlier_points(contents))
-    }
-  }
-
-  claim if succeeds and out is some(file) { io.stat(file) returned _ }
-  claim never uses files except [files.read]
-
-  path: Path = out else "/dev/stdout"
-
-  // Reading a pipe or a terminal could wait forever.
-  if io.stat(path)?.kind != :file { return false }
-  var reader = io.reader(path)
-  if is_standard_stream(path) { return recognition.is_drawing(edit reader) }
-  not points_file.is_empty_or_points(edit reader)
-}
-
-fn is_standard_stream(path: Path) -> Bool { standard_streams.has(path.display()) }
-
-// Returns none if the points go to a standard stream.
-fn replaced_file(out: Path?) -> Path? {
-  path = try out
-  if is_standard_stream(path) { none } else { path }
-}
-
-// Looking through many points takes a while, so this starts again if the file changes meanwhile.
-fn must_now_be_kept(out: Path?) -> Bool {
-  file = replaced_file(out) else return must_be_kept(out)
-  var seen = io.stat(file)
-  loop {
-    answer: Bool? = must_be_kept(out) catch e {
-      if io.stat(file) == seen { fail e }
-      none
-    }
-
-    now = io.stat(file)
-    if answer is some(is_work) and (is_work or now == seen) { return is_work }
-
-    // A file that has just been emptied or moved away is about to be written, as by a copy.
-    if (seen?.size else 0) > 0 and (now?.size else 0) == 0 { return true }
-    seen = now
-  }
-}
-
-fn would_overwrite_work(out: Path?) -> Bool {
-  // A file is only replaced once it's been looked at. Standard output is also written if we're
-  // denied a look at it, but not if the disk fails.
-  claim if succeeds and not result {
-    (last must_be_kept(checked) returned false and identical(checked, out))
-      or (out is none and must_be_kept(out) failed io.Error { reason: :denied, .. })
-  }
-
-  must_now_be_kept(out) catch e {
-    // Standard output may have been opened for us by another user, as under sudo.
-    if out is none and e.reason is :denied { return false }
-    fail Failure.write_failed("couldn't write the points: {e}")
-  }
-}
-
-fn refuse_to_overwrite_work(out: Path?) {
-  if not would_overwrite_work(out) { return }
-  work = if replaced_file(out) is some(file) {
-    "\"{file}\", which doesn't hold earlier points"
-  } else {
-    "a file of outlines"
-  }
-
-  fail Failure.bad_input("the points would overwrite {work}")
 }
 
 fn lay_out(placed_wall: Wall, outlines: [Outline], is_level: Bool) -> Layout {
@@ -201,25 +117,23 @@ fn run(options: Options) {
     every points_file.tolerance_for_splitting returned left { left == tolerance }
   }
 
+  claim before Destination.write(to, _, _, _) { identical(to, Destination.of(options.out?.path())) }
   claim if succeeds { points_file.write returned _ and Layout.trace returned _ }
 
   claim before decimals.fixed(_, places) { places == options.decimals }
 
   placed_wall = place_wall(options)
   outlines = read_outlines(options.file?.path())
-  if options.file is some(file) and options.out is some(out) {
-    refuse_to_overwrite(file.path(), out.path())
-  }
-
-  destination = options.out?.path()
-  refuse_to_overwrite_work(destination)
+  out = Destination.of(options.out?.path())
+  out.compare_with_input(options.file?.path())
+  out.check_contents()
 
   placed = lay_out(placed_wall, outlines, options.level)
   left = points_file.tolerance_for_splitting(options.tolerance, options.decimals) else {
     needed = points_file.least_tolerance(options.decimals).without_exponent()
-    fail Failure.bad_input(
-      "--decimals {options.decimals} needs a --tolerance of at least {needed}; raise one of them"
-    )
+    fail BadInput {
+      message: "--decimals {options.decimals} needs a --tolerance of at least {needed}; raise one of them",
+    }
   }
 
   if placed.goes_past_a_full_turn() {
@@ -228,21 +142,7 @@ fn run(options: Options) {
     )
   }
 
-  io.save_or_print(destination, add => {
-    // The points take a file's place only if it was looked at after the last of them was made.
-    claim if succeeds and destination is some(file) and not is_standard_stream(file) {
-      after points_file.write returned _ {
-        last would_overwrite_work(checked) returned false and identical(checked, destination)
-      }
-    }
-
-    points_file.write(placed, left, options.decimals, add)
-
-    // That may have taken a while. Failing here leaves the file as it now stands.
-    if replaced_file(destination) is not none { refuse_to_overwrite_work(destination) }
-  }) catch io.Error(e) {
-    fail Failure.write_failed("couldn't write the points: {e}")
-  }
+  out.write(placed, left, options.decimals)
 }
 
 fn print_message(message: Str) { Log.line("wall-letters: {system.unquoted_line(message)}") }
@@ -275,24 +175,20 @@ fn main() -> u8 {
 
         return 1
       }
-      Failure(:bad_input(message)) => {
-        print_message(message)
+      BadInput(mistake) => {
+        print_message(mistake.message)
         return 2
       }
-      Failure(:write_failed(message)) => {
-        print_message(message)
+      destination.Refusal(refusal) => {
+        print_message(refusal.message())
+        return 2
+      }
+      destination.WriteFailed(failure) => {
+        print_message(failure.message())
         return 3
       }
     }
   }
 
   0
-}
-
-// What the claims mean.
-
-spec fn is_ordinary_file_with(path: Path, contents: [u8]) -> Bool {
-  not is_standard_stream(path)
-    and (any io.stat(looked_at) returned some(stat) { looked_at == path and stat.kind == :file })
-    and io.holds(path.display(), contents)
 }

@@ -300,8 +300,8 @@ test "input that can't be used is refused with 2" with scenarios {
 
 // This is what decides when standard output goes to the file.
 fn looks_like_drawing(path: Path) -> Bool {
-  var reader = io.reader(path)
-  recognition.is_drawing(edit reader)
+  Destination.named_stream(path).check_contents() catch destination.Refusal(_) { return true }
+  false
 }
 
 test "a drawing isn't overwritten when it comes through standard input" with scenarios {
