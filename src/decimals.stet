@@ -1,5 +1,7 @@
-// How the numbers in the points are rounded and written. Once a number is in millionths, the rest
-// is done in whole numbers, since as a float 1.005 is a little less than half way to 1.01.
+// How the numbers in the points are rounded and written, and how much of the tolerance that takes.
+// Once a number is in millionths, the rest is done in whole numbers, since as a float 1.005 is a
+// little less than half way to 1.01.
+import ./split { Tolerance }
 
 pub type Decimals = Int where 0 <= it <= 6, "has to be a whole number from 0 to 6"
 
@@ -24,10 +26,6 @@ pub fn fixed(number: F64, decimals: Decimals) -> Text {
 
   spell(round(to_millionths(number), decimals), decimals)
 }
-
-// Returns how far a point may be written from where six decimals would put it. Each of three
-// coordinates may move by half a last place, and the root of 3 is under 1.7321.
-pub fn max_shift(decimals: Decimals) -> F64 { F64(last_place(decimals) / 2) * 1.7321e-6 }
 
 // The fraction is scaled by itself, so that a large number keeps its last digits.
 fn to_millionths(number: F64) -> Millionths {
@@ -66,6 +64,49 @@ fn spell(number: Millionths, decimals: Decimals) -> Text {
   }
 
   text
+}
+
+// Each leaves enough for splitting, however far the decimals move a point.
+table least_tolerance(decimals: Decimals) -> F64 {
+  0 => 1.0
+  1 => 0.1
+  2 => 0.01
+  3 => 0.001
+  4 => 0.0001
+  5 => 0.00002
+  6 => 0.00001
+}
+
+pub data TooFew { decimals: Decimals }
+
+pub fn TooFew.message(self) -> Text {
+  needed = least_tolerance(@decimals).without_exponent()
+  "--decimals {@decimals} needs a --tolerance of at least {needed}; raise one of them"
+}
+
+// A chord moves no further than its ends do when they're rounded, so that much of the tolerance is
+// kept back. Returns what's left for splitting the segments.
+pub fn tolerance_for_splitting(tolerance: Tolerance, decimals: Decimals) -> Tolerance {
+  claim never panics
+
+  // There's room for the most that any point can move.
+  claim if succeeds { result <= tolerance - max_shift(decimals) }
+  claim if decimals == 6 { succeeds and result == tolerance }
+
+  // These are the figures in README.md's table, and nothing else decides.
+  claim fails == (tolerance < [1.0, 0.1, 0.01, 0.001, 0.0001, 0.00002, 0.00001][decimals])
+
+  if tolerance < least_tolerance(decimals) { fail TooFew { decimals } }
+  tolerance - max_shift(decimals)
+}
+
+// Returns how far a point may be written from where six decimals would put it. Each of three
+// coordinates may move by half a last place, and the root of 3 is under 1.7321.
+fn max_shift(decimals: Decimals) -> F64 {
+  // So making room for it never loosens the tolerance.
+  claim result >= 0.0
+
+  F64(last_place(decimals) / 2) * 1.7321e-6
 }
 
 // What the claims mean.

@@ -22,6 +22,20 @@ claim before io.save_or_print(out, _) {
 claim never uses files except [files.read, io.save_or_print]
 claim never uses Stdout except [io.save_or_print, cli.read, cli.report]
 
+// What's traced is the drawing that was accepted.
+claim before Layout.trace(placed, _, _) {
+  last lay_out returned accepted and identical(accepted, placed)
+}
+
+// The drawing's own faults come first. Then rounding gets its share of the tolerance, and what's
+// written is split for the rest.
+claim before decimals.tolerance_for_splitting(_, _) { lay_out returned _ }
+claim before points_file.write(_, _, _, _) { last decimals.tolerance_for_splitting returned _ }
+
+claim before Layout.trace(_, tolerance, _) {
+  every decimals.tolerance_for_splitting returned left { left == tolerance }
+}
+
 // Rolls flat outlines onto a conical wall, and writes their points in three dimensions as CSV.
 // FILE, or standard input, has a line `outline NAME` for each outline, and then a line `X Y` for
 // each of its corners. All lengths are in one unit, such as millimeters. For --level, a line
@@ -53,6 +67,9 @@ Options is cli.Cli {
   decimals as "--decimals N",
   out as "-o --out FILE"
 }
+
+const full_turn_warning =
+  "warning: the drawing goes more than once around the wall, and may overlap itself"
 
 // An option or the file of outlines is wrong.
 data BadInput { message: Text }
@@ -98,51 +115,26 @@ fn lay_out(placed_wall: Wall, outlines: [Outline], is_level: Bool) -> Layout {
 }
 
 fn run(options: Options) {
-  // What's traced is the drawing that was accepted.
-  claim before Layout.trace(placed, _, _) {
-    last lay_out returned accepted and identical(accepted, placed)
+  // The points are made as the options say, and go where they say.
+  claim before decimals.tolerance_for_splitting(tolerance, places) {
+    tolerance == options.tolerance and places == options.decimals
   }
 
-  // Rounding gets its share of the user's tolerance, and what's written is split for the rest.
-  // The drawing's own faults come first.
-  claim before points_file.tolerance_for_splitting(tolerance, places) {
-    tolerance == options.tolerance and places == options.decimals and lay_out returned _
-  }
-
-  claim before points_file.write(_, _, _, _) {
-    last points_file.tolerance_for_splitting returned some(_)
-  }
-
-  claim before Layout.trace(_, tolerance, _) {
-    every points_file.tolerance_for_splitting returned left { left == tolerance }
-  }
-
+  claim before decimals.fixed(_, places) { places == options.decimals }
   claim before Destination.write(to, _, _, _) { identical(to, Destination.of(options.out?.path())) }
   claim if succeeds { points_file.write returned _ and Layout.trace returned _ }
 
-  claim before decimals.fixed(_, places) { places == options.decimals }
-
   placed_wall = place_wall(options)
   outlines = read_outlines(options.file?.path())
+
   out = Destination.of(options.out?.path())
   out.compare_with_input(options.file?.path())
   out.check_contents()
 
   placed = lay_out(placed_wall, outlines, options.level)
-  left = points_file.tolerance_for_splitting(options.tolerance, options.decimals) else {
-    needed = points_file.least_tolerance(options.decimals).without_exponent()
-    fail BadInput {
-      message: "--decimals {options.decimals} needs a --tolerance of at least {needed}; raise one of them",
-    }
-  }
-
-  if placed.goes_past_a_full_turn() {
-    print_message(
-      "warning: the drawing goes more than once around the wall, and may overlap itself"
-    )
-  }
-
-  out.write(placed, left, options.decimals)
+  tolerance = decimals.tolerance_for_splitting(options.tolerance, options.decimals)
+  if placed.goes_past_a_full_turn() { print_message(full_turn_warning) }
+  out.write(placed, tolerance, options.decimals)
 }
 
 fn print_message(message: Str) { Log.line("wall-letters: {system.unquoted_line(message)}") }
@@ -177,6 +169,10 @@ fn main() -> u8 {
       }
       BadInput(mistake) => {
         print_message(mistake.message)
+        return 2
+      }
+      decimals.TooFew(too_few) => {
+        print_message(too_few.message())
         return 2
       }
       destination.Refusal(refusal) => {

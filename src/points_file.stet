@@ -1,37 +1,10 @@
 // The CSV file of points.
 import csv
-import ./decimals { Decimals, fixed, max_shift }
+import ./decimals { Decimals, fixed }
 import ./layout { Layout, Point }
 import ./split { Tolerance }
 
 pub const header = "outline,x,y,z,distance,flat_x,flat_y"
-
-// Each leaves enough for splitting, however far the decimals move a point.
-pub table least_tolerance(decimals: Decimals) -> F64 {
-  0 => 1.0
-  1 => 0.1
-  2 => 0.01
-  3 => 0.001
-  4 => 0.0001
-  5 => 0.00002
-  6 => 0.00001
-}
-
-// A chord moves no further than its ends do when they're rounded, so that much of the tolerance is
-// kept back. Returns what's left for splitting the segments, or none if there are too few decimals.
-pub fn tolerance_for_splitting(tolerance: Tolerance, decimals: Decimals) -> Tolerance? {
-  // There's room for the most that any point can move.
-  claim if result is some(left) { left <= tolerance - max_shift(decimals) }
-  claim if result is some(left) { left <= tolerance }
-  claim if decimals == 6 { result == tolerance }
-
-  // These are the figures in README.md's table, and nothing else decides.
-  claim (result is none)
-    == (tolerance < [1.0, 0.1, 0.01, 0.001, 0.0001, 0.00002, 0.00001][decimals])
-
-  if tolerance < least_tolerance(decimals) { return none }
-  Tolerance.of(tolerance - max_shift(decimals))
-}
 
 pub fn write<E>(placed: Layout, tolerance: Tolerance, decimals: Decimals, add: fn([u8]) fails E) {
   // Each point that's traced gets one row, before the next is traced.
