@@ -1,5 +1,5 @@
 import math { tau }
-import ./layout { Collision, Layout }
+import ./layout { Layout }
 import ./sites { Shape, Site, outline_text }
 import ./wall { Cone, Placement }
 
@@ -11,7 +11,7 @@ fn roof() -> Wall {
 const rim = tau * 400.0
 
 fn colliding(placed: Wall, file: Str) -> List<Text> {
-  _ = Layout.level(placed, drawing.parse(file)) catch Collision(found) { return found.names }
+  _ = Layout.level(placed, drawing.parse(file)) catch :collision(names) { return names }
   []
 }
 

@@ -18,16 +18,25 @@ pub type Layout { wall: Wall, outlines: List<Placed> }
 data Placed { outline: Outline, angles: List<F64>, foot: Vec2<F64>? = none }
   where angles.size == outline.corners.size
 
-pub data Rejected { rejections: List<Rejection> }
+// Why a drawing can't go on the wall. A letter has its first outline's name.
+pub type Refusal =
+  | rejected(List<Rejection>)
+  | no_gap                           // The outlines together leave no empty wedge about the apex.
+  | letters_without_gap(List<Text>)  // Each of these leaves no empty wedge by itself.
+  | collision(List<Text>)            // Each of these letters would meet another on the wall.
 
-// The outlines together leave no empty wedge about the apex.
-pub data NoGap {}
-
-// Each of these letters leaves no empty wedge by itself. A letter has its first outline's name.
-pub data LettersWithoutGap { names: List<Text> }
-
-// Each of these letters would meet another on the wall.
-pub data Collision { names: List<Text> }
+pub fn Refusal.messages(self) -> List<Text> {
+  match self {
+    :rejected(rejections) => rejections.map(rejection => rejection.message())
+    :no_gap => [
+      "the drawing leaves no gap around the apex, so it would be torn; try mapping it in parts",
+    ]
+    :letters_without_gap(names) =>
+      names.map(name => "letter \"{name}\" leaves no gap around the apex, so it would be torn")
+    :collision(names) =>
+      names.map(name => "letter \"{name}\" would collide with another on the wall")
+  }
+}
 
 pub data Point {
   flat: Vec2<F64>,
@@ -36,10 +45,11 @@ pub data Point {
 }
 
 pub fn Layout.new(wall: Wall, outlines: [Outline]) -> Layout {
-  claim (fails Rejected) == not every outline in outlines { screening.is_acceptable(wall, outline) }
+  claim (fails :rejected(_))
+    == not every outline in outlines { screening.is_acceptable(wall, outline) }
 
   // A drawing with no gap would be torn wherever it was slit. Any gap will do, however narrow.
-  claim succeeds == (not (fails Rejected) and screening.leaves_a_gap(wall, outlines))
+  claim succeeds == (not (fails :rejected(_)) and screening.leaves_a_gap(wall, outlines))
 
   // No outline is left out or changed.
   claim if succeeds {
@@ -50,8 +60,8 @@ pub fn Layout.new(wall: Wall, outlines: [Outline]) -> Layout {
   }
 
   rejections = screening.rejections(wall, outlines)
-  if not rejections.is_empty() { fail Rejected { rejections } }
-  gap_end = screening.find_gap(wall, outlines) else fail NoGap {}
+  if not rejections.is_empty() { fail Refusal.rejected(rejections) }
+  gap_end = screening.find_gap(wall, outlines) else fail Refusal.no_gap
 
   var placed = outlines.map(outline => Placed {
     outline,
@@ -73,7 +83,7 @@ pub fn Layout.level(wall: Wall, outlines: [Outline]) -> Layout {
   claim last screening.level_rejections(on, screened, _) returned found
     and identical(on, wall)
     and screened == outlines
-    and (fails Rejected) == not found.is_empty()
+    and (fails :rejected(_)) == not found.is_empty()
 
   // No outline is left out or changed, and each stands where it was judged, on its letter's foot.
   claim if succeeds {
@@ -96,11 +106,11 @@ pub fn Layout.level(wall: Wall, outlines: [Outline]) -> Layout {
   lettering = Lettering(outlines)
   feet = lettering.feet()
   rejections = screening.level_rejections(wall, outlines, feet)
-  if not rejections.is_empty() { fail Rejected { rejections } }
+  if not rejections.is_empty() { fail Refusal.rejected(rejections) }
 
   corner_angles = angles_by_letter(wall, outlines, lettering)
   names = colliding_letters(wall, outlines, lettering, corner_angles)
-  if not names.is_empty() { fail Collision { names } }
+  if not names.is_empty() { fail Refusal.collision(names) }
 
   placed = List.filled_by(outlines.size, i => Placed {
     outline: outlines[i],
@@ -117,7 +127,7 @@ fn angles_by_letter(wall: Wall, outlines: [Outline], lettering: Lettering) -> Li
   for letter in lettering.letters {
     own = letter.members.map(i => outlines[i])
     alone = Layout(wall.at_foot(letter.foot), own) catch e {
-      if e is Rejected(_) { panic("each outline was screened where its letter stands") }
+      if e is :rejected(_) { panic("each outline was screened where its letter stands") }
       names.push(own[0].name)
       continue
     }
@@ -125,7 +135,7 @@ fn angles_by_letter(wall: Wall, outlines: [Outline], lettering: Lettering) -> Li
     for at, i in letter.members { corner_angles[i] = alone.outlines[at].angles }
   }
 
-  if not names.is_empty() { fail LettersWithoutGap { names } }
+  if not names.is_empty() { fail Refusal.letters_without_gap(names) }
   corner_angles
 }
 

@@ -36,7 +36,7 @@ test "an outline has each of its corners, and closes" {
 }
 
 test "one rejected outline stops the whole drawing" {
-  expect on_roof("outline A\n0 100\n0 200\noutline B\n0 400\n0 600") fails Rejected { .. }
+  expect on_roof("outline A\n0 100\n0 200\noutline B\n0 400\n0 600") fails :rejected(_)
 }
 
 test "an outline that passes behind the apex keeps its length" {
@@ -100,7 +100,7 @@ test "the points of any outline add up to its flat length" (site: Site, points: 
     flat_length += (corners[(i + 1) % 4] - corner).length()
   }
 
-  layout = Layout(site.wall(), drawing.parse(file)) catch Rejected(_) {
+  layout = Layout(site.wall(), drawing.parse(file)) catch :rejected(_) {
     expect site.survey(corners).may_be_rejected()
     return
   }
@@ -158,7 +158,7 @@ test "a chain of strokes is slit at its opening however narrow, and refused if i
   )
   var strokes = chain_around(huge, digits, closing)
   strokes.swap(0, first % 6)
-  layout = Layout(huge, strokes) catch NoGap(_) {
+  layout = Layout(huge, strokes) catch :no_gap {
     expect closing is not :just_open
     return
   }
@@ -266,7 +266,7 @@ test "letters in front of, beside and behind the apex land together, as a plain 
   if site.shape is :nearly_cylinder { return }
   file = List.filled_by(sign.size, i => outline_text("{i}", sign[i].corners(site))).join("")
   if widest_wedges(sign).is_empty() {
-    expect Layout(site.wall(), drawing.parse(file)) fails NoGap {}
+    expect Layout(site.wall(), drawing.parse(file)) fails :no_gap
     return
   }
 

@@ -139,50 +139,20 @@ fn run(options: Options) {
 
 fn print_message(message: Str) { Log.line("wall-letters: {system.unquoted_line(message)}") }
 
+fn report(exit_code: u8, messages: [Text]) -> u8 {
+  for message in messages { print_message(message) }
+  exit_code
+}
+
 fn main() -> u8 {
   options = cli.read<Options>("wall-letters") catch e { return cli.report(e) }
   run(options) catch e {
-    match e {
-      layout.Rejected(rejected) => {
-        for rejection in rejected.rejections { print_message(rejection.message()) }
-        return 1
-      }
-      layout.NoGap(_) => {
-        print_message(
-          "the drawing leaves no gap around the apex, so it would be torn; try mapping it in parts"
-        )
-        return 1
-      }
-      layout.LettersWithoutGap(torn) => {
-        for name in torn.names {
-          print_message("letter \"{name}\" leaves no gap around the apex, so it would be torn")
-        }
-
-        return 1
-      }
-      layout.Collision(collision) => {
-        for name in collision.names {
-          print_message("letter \"{name}\" would collide with another on the wall")
-        }
-
-        return 1
-      }
-      BadInput(mistake) => {
-        print_message(mistake.message)
-        return 2
-      }
-      decimals.TooFew(too_few) => {
-        print_message(too_few.message())
-        return 2
-      }
-      destination.Refusal(refusal) => {
-        print_message(refusal.message())
-        return 2
-      }
-      destination.WriteFailed(failure) => {
-        print_message(failure.message())
-        return 3
-      }
+    return match e {
+      layout.Refusal(refusal) => report(1, refusal.messages())
+      BadInput(mistake) => report(2, [mistake.message])
+      decimals.TooFew(too_few) => report(2, [too_few.message()])
+      destination.Refusal(refusal) => report(2, [refusal.message()])
+      destination.WriteFailed(failure) => report(3, [failure.message()])
     }
   }
 
