@@ -59,7 +59,8 @@ pub fn Layout.new(wall: Wall, outlines: [Outline]) -> Layout {
       and every placed in result.outlines { placed.foot is none }
   }
 
-  rejections = screening.rejections(wall, outlines)
+  feet = List.filled<Vec2<F64>?>(outlines.size, none)
+  rejections = screening.rejections(wall, outlines, feet)
   if not rejections.is_empty() { fail Refusal.rejected(rejections) }
   gap_end = screening.find_gap(wall, outlines) else fail Refusal.no_gap
 
@@ -80,7 +81,7 @@ pub fn Layout.new(wall: Wall, outlines: [Outline]) -> Layout {
 // Stands each letter upright on the level line of its row.
 pub fn Layout.level(wall: Wall, outlines: [Outline]) -> Layout {
   // Every outline is screened, and any rejection is reported ahead of any other refusal.
-  claim last screening.level_rejections(on, screened, _) returned found
+  claim last screening.rejections(on, screened, _) returned found
     and identical(on, wall)
     and screened == outlines
     and (fails :rejected(_)) == not found.is_empty()
@@ -90,11 +91,11 @@ pub fn Layout.level(wall: Wall, outlines: [Outline]) -> Layout {
     identical(result.wall, wall)
       and result.outlines.size == outlines.size
       and last Lettering.new returned found
-      and last screening.level_rejections(_, _, judged) returned _
+      and last screening.rejections(_, _, judged) returned _
       and every i, outline in outlines {
         result.outlines[i].outline == outline
           and result.outlines[i].foot is some(foot)
-          and identical(foot, judged[i])
+          and identical(some(foot), judged[i])
           and identical(foot, found.letters[found.letter_of[i]].foot)
       }
   }
@@ -104,8 +105,8 @@ pub fn Layout.level(wall: Wall, outlines: [Outline]) -> Layout {
   }
 
   lettering = Lettering(outlines)
-  feet = lettering.feet()
-  rejections = screening.level_rejections(wall, outlines, feet)
+  feet = lettering.feet().map(foot => some(foot))
+  rejections = screening.rejections(wall, outlines, feet)
   if not rejections.is_empty() { fail Refusal.rejected(rejections) }
 
   corner_angles = angles_by_letter(wall, outlines, lettering)

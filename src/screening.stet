@@ -16,36 +16,9 @@ pub type Objection =
 
 pub data Rejection { name: Text, objection: Objection }
 
-pub fn rejections(wall: Wall, outlines: [Outline]) -> List<Rejection> {
-  // Each outline that's at fault is named, and no other, and the reason that's given is true.
-  claim every outline in outlines {
-    is_acceptable(wall, outline) or result.any(rejection => rejection.name == outline.name)
-  }
-
-  claim every rejection in result {
-    any outline in outlines {
-      outline.name == rejection.name and is_at_fault(wall, outline, rejection.objection)
-    }
-  }
-
-  claim result.is_empty() == every outline in outlines { is_acceptable(wall, outline) }
-
-  var found = List<Rejection>()
-  for i, outline in outlines {
-    invariant every j in 0..i {
-      is_acceptable(wall, outlines[j]) or found.any(rejection => rejection.name == outlines[j].name)
-    }
-
-    if objection_to(wall, outline) is some(objection) {
-      found.push(Rejection { name: outline.name, objection })
-    }
-  }
-
-  found
-}
-
-// Each outline is judged where its letter stands. `feet` has that letter's foot for each outline.
-pub fn level_rejections(wall: Wall, outlines: [Outline], feet: [Vec2<F64>]) -> List<Rejection> {
+// Each outline is judged where it stands. For each, `feet` has its letter's foot, or none if it
+// isn't set level.
+pub fn rejections(wall: Wall, outlines: [Outline], feet: [Vec2<F64>?]) -> List<Rejection> {
   require feet.size == outlines.size
 
   // Each outline that's at fault is named, and no other, and the reason that's given is true.
@@ -56,7 +29,7 @@ pub fn level_rejections(wall: Wall, outlines: [Outline], feet: [Vec2<F64>]) -> L
   claim every rejection in result {
     any i, outline in outlines {
       outline.name == rejection.name
-        and is_at_level_fault(wall, outline, feet[i], rejection.objection)
+        and is_at_fault_there(wall, outline, feet[i], rejection.objection)
     }
   }
 
@@ -69,7 +42,7 @@ pub fn level_rejections(wall: Wall, outlines: [Outline], feet: [Vec2<F64>]) -> L
         or found.any(rejection => rejection.name == outlines[j].name)
     }
 
-    if level_objection_to(wall, outline, feet[i]) is some(objection) {
+    if objection_at(wall, outline, feet[i]) is some(objection) {
       found.push(Rejection { name: outline.name, objection })
     }
   }
@@ -77,12 +50,13 @@ pub fn level_rejections(wall: Wall, outlines: [Outline], feet: [Vec2<F64>]) -> L
   found
 }
 
-fn level_objection_to(wall: Wall, outline: Outline, foot: Vec2<F64>) -> Objection? {
+fn objection_at(wall: Wall, outline: Outline, foot: Vec2<F64>?) -> Objection? {
   claim (result is none) == can_stand(wall, outline, foot)
-  claim if result is some(objection) { is_at_level_fault(wall, outline, foot, objection) }
+  claim if result is some(objection) { is_at_fault_there(wall, outline, foot, objection) }
 
-  if wall.baseline_fault(foot.y) is some(fault) { return :baseline(fault) }
-  objection_to(wall.at_foot(foot), outline)
+  origin = foot else return objection_to(wall, outline)
+  if wall.baseline_fault(origin.y) is some(fault) { return :baseline(fault) }
+  objection_to(wall.at_foot(origin), outline)
 }
 
 // The apex comes first, so that it's reported even where the wall stops short of it.
@@ -190,20 +164,21 @@ pub spec fn is_acceptable(wall: Wall, outline: Outline) -> Bool {
   is_free_of_apex(wall, outline) and is_below_top(wall, outline) and is_above_base(wall, outline)
 }
 
-spec fn can_stand(wall: Wall, outline: Outline, foot: Vec2<F64>) -> Bool {
-  opaque
-  wall.baseline_fault(foot.y) is none and is_acceptable(wall.at_foot(foot), outline)
+pub spec fn can_stand(wall: Wall, outline: Outline, foot: Vec2<F64>?) -> Bool {
+  origin = foot else return is_acceptable(wall, outline)
+  wall.baseline_fault(origin.y) is none and is_acceptable(wall.at_foot(origin), outline)
 }
 
-spec fn is_at_level_fault(
+spec fn is_at_fault_there(
   wall: Wall,
   outline: Outline,
-  foot: Vec2<F64>,
+  foot: Vec2<F64>?,
   objection: Objection,
 ) -> Bool {
-  match wall.baseline_fault(foot.y) {
+  origin = foot else return is_at_fault(wall, outline, objection)
+  match wall.baseline_fault(origin.y) {
     some(fault) => objection is :baseline(given) and given == fault
-    none => is_at_fault(wall.at_foot(foot), outline, objection)
+    none => is_at_fault(wall.at_foot(origin), outline, objection)
   }
 }
 

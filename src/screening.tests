@@ -11,7 +11,8 @@ const cut_short = Cone { base_radius: 450.0, top_radius: 150.0, height: 400.0 }
 
 fn messages(cone: Cone, file: Str) -> List<Text> {
   placed = Wall(cone, Placement { height: 200.0 })
-  rejections(placed, drawing.parse(file)).map(rejection => rejection.message())
+  outlines = drawing.parse(file)
+  rejections(placed, outlines, outlines.map(_ => none)).map(rejection => rejection.message())
 }
 
 test "every outline that's at fault is named, and no other" {
@@ -136,8 +137,8 @@ test "on any wall, a millionth past an edge is allowed and two millionths aren't
       on_middle = vec2(0.0, units(middle))
       objections = [
         objection_to(placed, stroke_between(middle, y, is_turned)),
-        level_objection_to(upright, stroke, on_middle),
-        level_objection_to(upright, stroke_between(middle, middle + 1, false), vec2(0.0, units(y))),
+        objection_at(upright, stroke, on_middle),
+        objection_at(upright, stroke_between(middle, middle + 1, false), vec2(0.0, units(y))),
       ]
       for objection in objections {
         expect (objection is none) == (past <= 1)
