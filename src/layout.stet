@@ -15,7 +15,7 @@ pub type Layout { wall: Wall, outlines: List<Placed> }
 
 // An outline, with the angle about the apex of each corner, and its letter's foot if it's set
 // level.
-data Placed { outline: Outline, angles: List<F64>, foot: Vec2<F64>? = none }
+data Placed { outline: Outline, angles: List<F64>, foot: Vec2<F64>? }
   where angles.size == outline.corners.size
 
 // Why a drawing can't go on the wall. A letter has its first outline's name.
@@ -62,20 +62,9 @@ pub fn Layout.new(wall: Wall, outlines: [Outline]) -> Layout {
   feet = List.filled<Vec2<F64>?>(outlines.size, none)
   rejections = screening.rejections(wall, outlines, feet)
   if not rejections.is_empty() { fail Refusal.rejected(rejections) }
-  gap_end = screening.find_gap(wall, outlines) else fail Refusal.no_gap
 
-  var placed = outlines.map(outline => Placed {
-    outline,
-    angles: angles.unwrap(outline.corners.map(corner => wall.angle(wall.to_fan(corner.point())))),
-  })
-
-  extents = placed.map(one => slit.Extent(one.angles, screening.offsets(wall, one.outline)))
-  shifts = slit.shifts(wall, extents, gap_end)
-  for i, edit one in placed {
-    for edit angle in one.angles { angle += shifts[i] }
-  }
-
-  Layout { wall, outlines: placed }
+  corner_angles = angles_about_apex(wall, outlines) else fail Refusal.no_gap
+  Layout.of(wall, outlines, corner_angles, feet)
 }
 
 // Stands each letter upright on the level line of its row.
@@ -112,28 +101,62 @@ pub fn Layout.level(wall: Wall, outlines: [Outline]) -> Layout {
   corner_angles = angles_by_letter(wall, outlines, lettering)
   names = colliding_letters(wall, outlines, lettering, corner_angles)
   if not names.is_empty() { fail Refusal.collision(names) }
+  Layout.of(wall, outlines, corner_angles, feet)
+}
 
+fn Layout.of(
+  wall: Wall,
+  outlines: [Outline],
+  take corner_angles: List<List<F64>>,
+  feet: [Vec2<F64>?],
+) -> Layout {
   placed = List.filled_by(outlines.size, i => Placed {
     outline: outlines[i],
-    angles: corner_angles[i],
+    angles: replace(edit corner_angles[i], []),
     foot: feet[i],
   })
 
   Layout { wall, outlines: placed }
 }
 
-// Lays out each letter as if it were the whole drawing, and returns each outline's angles.
+// Slits a drawing that has been screened, and returns the angles of each outline's corners. Returns
+// none if there's no gap to slit it in.
+fn angles_about_apex(wall: Wall, outlines: [Outline]) -> List<List<F64>>? {
+  proved require every outline in outlines { screening.is_acceptable(wall, outline) }
+  claim (result is not none) == screening.leaves_a_gap(wall, outlines)
+
+  gap_end = try screening.find_gap(wall, outlines)
+  var corner_angles = outlines.map(outline => {
+    angles.unwrap(outline.corners.map(corner => wall.angle(wall.to_fan(corner.point()))))
+  })
+
+  extents = List.filled_by(outlines.size, i => {
+    slit.Extent(corner_angles[i], screening.offsets(wall, outlines[i]))
+  })
+
+  for i, shift in slit.shifts(wall, extents, gap_end) {
+    for edit angle in corner_angles[i] { angle += shift }
+  }
+
+  corner_angles
+}
+
+// Slits each letter as if it were the whole drawing, and returns each outline's angles.
 fn angles_by_letter(wall: Wall, outlines: [Outline], lettering: Lettering) -> List<List<F64>> {
+  proved require every letter in lettering.letters {
+    every i in letter.members {
+      i < outlines.size and screening.can_stand(wall, outlines[i], letter.foot)
+    }
+  }
+
   var corner_angles = List.filled(outlines.size, List<F64>()), names = List<Text>()
   for letter in lettering.letters {
     own = letter.members.map(i => outlines[i])
-    alone = Layout(wall.at_foot(letter.foot), own) catch e {
-      if e is :rejected(_) { panic("each outline was screened where its letter stands") }
+    if angles_about_apex(wall.at_foot(letter.foot), own) is some(own_angles) {
+      for at, i in letter.members { corner_angles[i] = own_angles[at] }
+    } else {
       names.push(own[0].name)
-      continue
     }
-
-    for at, i in letter.members { corner_angles[i] = alone.outlines[at].angles }
   }
 
   if not names.is_empty() { fail Refusal.letters_without_gap(names) }

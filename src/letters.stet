@@ -28,6 +28,11 @@ pub fn Lettering.new(outlines: [Outline]) -> Lettering {
   claim every letter in result.letter_of { letter < result.letters.size }
   claim keeps_joins(outlines, result.letter_of)
 
+  // A letter lists no outline that's in another.
+  claim every at, letter in result.letters {
+    every i in letter.members { i < outlines.size and result.letter_of[i] == at }
+  }
+
   var groups = List<List<Size>>(), letter_of = List<Size>()
   firsts = first_of_each_letter(outlines)
   for i, first in firsts {
