@@ -1,6 +1,7 @@
 // Whether an outline keeps clear of the apex. It's decided only by tests on whole numbers, which
 // don't round.
 import ./bearings { Bearing, Direction, Sweep, is_open, place, side }
+import ./closed_path { next_corner }
 
 pub const max_offset = 2_000_000_000_000_000_000
 
@@ -24,7 +25,7 @@ pub fn judge(corners: [Offset]) -> Verdict {
   // It's said to touch exactly when some point of it does, whether or not that's a corner.
   claim (result is :touches(_)) == not clear_of_apex(corners)
   claim if result is :touches(i) {
-    i < corners.size and not misses_apex(corners[i], corners[following(i, corners.size)])
+    i < corners.size and not misses_apex(corners[i], corners[next_corner(i, corners.size)])
   }
 
   // Otherwise it's cleared if there's a straight way out from the apex, however narrow, and is
@@ -33,18 +34,10 @@ pub fn judge(corners: [Offset]) -> Verdict {
   claim (result is :encloses) == (clear_of_apex(corners) and not has_way_out(corners))
 
   for i, corner in corners {
-    if touches(corner, corners[following(i, corners.size)]) { return :touches(i) }
+    if touches(corner, corners[next_corner(i, corners.size)]) { return :touches(i) }
   }
 
   if encloses(corners) { :encloses } else { :clear }
-}
-
-// Returns the index of the corner at which segment i ends.
-pub fn following(i: Size, count: Size) -> Size {
-  require i < count
-  claim result == (i + 1) % count
-
-  if i + 1 < count { i + 1 } else { 0 }
 }
 
 fn encloses(corners: [Offset]) -> Bool {
@@ -66,7 +59,7 @@ pub fn sweep(corners: [Offset]) -> Sweep {
   }
 
   var bearing = Bearing { turns: 0, toward: corners[0] }, low = bearing, high = bearing
-  proof ends_are_not_opposite(corners[0], corners[following(0, corners.size)])
+  proof ends_are_not_opposite(corners[0], corners[next_corner(0, corners.size)])
   for i in 0..corners.size {
     invariant bearing.toward == corners[if i < corners.size { i } else { 0 }]
     invariant every ray: Direction {
@@ -79,7 +72,7 @@ pub fn sweep(corners: [Offset]) -> Sweep {
 
     invariant if i == 0 { low == bearing and high == bearing }
 
-    next = bearing.swung_to(corners[following(i, corners.size)])
+    next = bearing.swung_to(corners[next_corner(i, corners.size)])
     proof swing_meets_rays(bearing, next)
     bearing = next
     if bearing.is_before(low) { low = bearing }
@@ -116,7 +109,9 @@ pub fn cross(a: Offset, b: Offset) -> i128 { i128(a.x) * i128(b.y) - i128(a.y) *
 spec data Weights { p: Int, q: Int }
 
 pub spec fn clear_of_apex(corners: [Offset]) -> Bool {
-  every i in 0..corners.size { misses_apex(corners[i], corners[following(i, corners.size)]) }
+  every i in 0..corners.size {
+    misses_apex(corners[i], corners[next_corner(i, corners.size)])
+  }
 }
 
 // Some ray from the apex meets no point of the outline.
@@ -132,7 +127,7 @@ pub spec fn is_way_out(corners: [Offset], ray: Direction) -> Bool {
 spec fn clear_so_far(corners: [Offset], count: Int, ray: Direction) -> Bool {
   every i in 0..corners.size {
     if i < count {
-      misses_ray(corners[i], corners[following(i, corners.size)], ray)
+      misses_ray(corners[i], corners[next_corner(i, corners.size)], ray)
     }
   }
 }

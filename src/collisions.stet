@@ -6,11 +6,11 @@
 import math { pi }
 import vectors { Vec2, vec2 }
 import ./angles { Span }
-import ./apex { following }
+import ./closed_path { next_corner }
 import ./contour { Capsule, Contour, Motion }
 import ./drawing { Outline }
 import ./overlaps { Bounds }
-import ./screening { segment_of }
+import ./split { segment_of }
 import ./wall { FanPoint, Wall }
 
 // Letters that are further apart than this stay apart when their points are rounded to millionths.
@@ -113,7 +113,7 @@ fn Standing.surrounds(self, other: Standing, angle: F64) -> Bool {
   way_out = Capsule { start, end: start + outward * off_the_wall, radius: clearance / 2.0 }
   crossings = @contour.count_near(way_out, i => {
     starts_left = outward.cross(@corners[i] - start) > 0.0
-    ends_left = outward.cross(@corners[following(i, @corners.size)] - start) > 0.0
+    ends_left = outward.cross(@corners[next_corner(i, @corners.size)] - start) > 0.0
     starts_left != ends_left and @is_on_sheet(i, heading)
   })
 
@@ -132,5 +132,5 @@ fn Standing.is_on_sheet(self, segment: Size, angle: F64) -> Bool {
 }
 
 fn Standing.middle_angle(self, segment: Size) -> F64 {
-  (@angles[segment] + @angles[following(segment, @angles.size)]) / 2.0
+  (@angles[segment] + @angles[next_corner(segment, @angles.size)]) / 2.0
 }

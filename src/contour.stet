@@ -1,7 +1,7 @@
 // A closed outline, arranged so that the segments near something can be found quickly. Its parts
 // are covered by capsules, which unlike rectangles stay snug when they slant or are turned.
 import vectors { Vec2, vec2 }
-import ./apex { following }
+import ./closed_path { next_corner }
 import ./tree { Run, Tree }
 
 // All the points within `radius` of a segment.
@@ -19,7 +19,7 @@ pub fn Contour.new(corners: [Vec2<F64>]) -> Contour {
   require corners.size > 0
 
   segments = List.filled_by(corners.size, i => {
-    Capsule { start: corners[i], end: corners[following(i, corners.size)] }
+    Capsule { start: corners[i], end: corners[next_corner(i, corners.size)] }
   })
 
   Contour { covers: Tree(segments, cover_both) }

@@ -1,13 +1,13 @@
 // A whole drawing, placed on the wall.
 import vectors { Vec2, Vec3 }
-import ./angles { Span, nearest_turn }
-import ./apex { following }
+import ./angles { Span }
+import ./closed_path { next_corner }
 import ./collisions { Standing }
 import ./drawing { Outline }
 import ./letters { Lettering }
-import ./screening { Rejection, segment_of }
+import ./screening { Rejection }
 import ./slit
-import ./split { Segment, Tolerance }
+import ./split { Segment, Tolerance, segment_of }
 import ./wall { Wall }
 
 // Only `Layout.new` and `Layout.level` can make one, so no rejected outline is ever traced.
@@ -269,7 +269,7 @@ fn Placed.point_at(self, wall: Wall, stop: Stop, traveled: F64) -> Point {
   require stop.corner < @outline.corners.size
 
   corners = @outline.corners
-  next = following(stop.corner, corners.size)
+  next = next_corner(stop.corner, corners.size)
   near_angle = (@angles[stop.corner] + @angles[next]) / 2.0
   distance = stop.segment.distance(stop.tick)
   Point {

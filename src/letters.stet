@@ -2,7 +2,7 @@
 // look at. Whether they meet is decided by tests on whole numbers, which don't round.
 import graph { UnionFind }
 import vectors { Vec2, vec2 }
-import ./apex { following }
+import ./closed_path { next_corner }
 import ./contour { Capsule, Contour, Motion }
 import ./drawing { Corner, Outline, millionths }
 import ./overlaps { Bounds }
@@ -117,7 +117,7 @@ fn is_inside(point: Corner, outline: Outline, shape: Contour) -> Bool {
 data Edge { from: Corner, to: Corner }
 
 fn edge_of(outline: Outline, i: Size) -> Edge {
-  Edge { from: outline.corners[i], to: outline.corners[following(i, outline.corners.size)] }
+  Edge { from: outline.corners[i], to: outline.corners[next_corner(i, outline.corners.size)] }
 }
 
 // An end that's level with the point counts as below it, so that a corner isn't counted twice.

@@ -1,10 +1,11 @@
 // Which outlines can't go on the wall, and why.
 import vectors { Vec2 }
-import ./apex { Component, Offset, following, max_offset }
+import ./apex { Component, Offset, max_offset }
 import ./bearings { Direction }
+import ./closed_path { next_corner }
 import ./drawing { Corner, Outline, millionths }
 import ./gaps
-import ./split { Segment }
+import ./split { Segment, segment_of }
 import ./wall { BaselineFault, Wall, edge_allowance }
 
 pub type Objection =
@@ -66,7 +67,7 @@ fn objection_to(wall: Wall, outline: Outline) -> Objection? {
 
   corners = outline.corners
   match apex.judge(offsets(wall, outline)) {
-    :touches(i) => :touches_apex(corners[i], corners[following(i, corners.size)])
+    :touches(i) => :touches_apex(corners[i], corners[next_corner(i, corners.size)])
     :encloses => :encloses_apex
     :clear => overhang(wall, outline)
   }
@@ -135,15 +136,6 @@ fn furthest(a: F64, b: F64, c: F64) -> F64 {
   max(max(a, b), c)
 }
 
-// Returns the segment that begins at corner i, in the fan.
-pub fn segment_of(wall: Wall, outline: Outline, i: Size) -> Segment {
-  require i < outline.corners.size
-
-  start = wall.to_fan(outline.corners[i].point())
-  end = wall.to_fan(outline.corners[following(i, outline.corners.size)].point())
-  Segment(start, end, wall.apex(), wall.tightness())
-}
-
 pub fn Rejection.message(self) -> Text {
   reason = match @objection {
     :baseline(fault) => "is in a letter whose baseline is {fault.message}"
@@ -194,7 +186,7 @@ spec fn is_at_fault(wall: Wall, outline: Outline, objection: Objection) -> Bool 
   match objection {
     :baseline(_) => false
     :touches_apex(from, to) => any i in 0..corners.size {
-      next = following(i, corners.size)
+      next = next_corner(i, corners.size)
       outline.corners[i] == from
         and outline.corners[next] == to
         and not apex.misses_apex(corners[i], corners[next])

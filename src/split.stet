@@ -4,6 +4,9 @@
 // distance s from the apex, its curvature is tightness * d^2 / s^3. A piece of length L whose
 // curvature is at most k stays within k * L^2 / 8 of its chord, and any piece stays within L / 2.
 import vectors { Vec2 }
+import ./closed_path { next_corner }
+import ./drawing { Outline }
+import ./wall { Wall }
 
 part proofs/split
 
@@ -45,6 +48,15 @@ pub fn Segment.new(start: Vec2<F64>, end: Vec2<F64>, apex: Vec2<F64>, tightness:
     miss: direction.cross(apex - start).abs(),
     tightness,
   }
+}
+
+// Returns the segment that begins at corner i, in the fan.
+pub fn segment_of(wall: Wall, outline: Outline, i: Size) -> Segment {
+  require i < outline.corners.size
+
+  start = wall.to_fan(outline.corners[i].point())
+  end = wall.to_fan(outline.corners[next_corner(i, outline.corners.size)].point())
+  Segment(start, end, wall.apex(), wall.tightness())
 }
 
 // Returns the distance from the start to the given tick.

@@ -1,6 +1,6 @@
 import vectors { vec2 }
 import ./sites { Site, distance_to_chord }
-import ./wall { Cone, Placement, Wall }
+import ./wall { Cone, Placement }
 
 // Returns the distance from the start to each end of each piece.
 fn Segment.stops(self, tolerance: Tolerance) -> List<F64> {
