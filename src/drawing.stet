@@ -3,14 +3,16 @@
 import vectors { Vec2, vec2 }
 
 // Corners are kept in whole millionths, so that the tests against the apex can be exact.
-pub const millionths = 1e6
+pub const millionths_per_unit = 1e6
 
 pub const max_coordinate = 1_000_000_000_000
 
 pub type Coordinate = Int where -max_coordinate <= it <= max_coordinate
 pub data Corner { x: Coordinate, y: Coordinate }
 
-pub fn Corner.point(self) -> Vec2<F64> { vec2(F64(@x) / millionths, F64(@y) / millionths) }
+pub fn Corner.point(self) -> Vec2<F64> {
+  vec2(F64(@x) / millionths_per_unit, F64(@y) / millionths_per_unit)
+}
 
 pub Corner is Shown {
   fn text(self) -> Text {
@@ -129,7 +131,7 @@ pub fn is_name(text: Str) -> Bool {
 
 fn parse_coordinate(word: Str) -> Coordinate {
   number = word.to_float() else fail Problem.bad_line
-  (number * millionths).round().to_int(-max_coordinate, max_coordinate)
+  (number * millionths_per_unit).round().to_int(-max_coordinate, max_coordinate)
     else fail Problem.out_of_range
 }
 

@@ -4,7 +4,7 @@ import graph { UnionFind }
 import vectors { Vec2, vec2 }
 import ./closed_path { next_corner }
 import ./contour { Capsule, Contour, Motion }
-import ./drawing { Corner, Outline, millionths }
+import ./drawing { Corner, Outline, millionths_per_unit }
 import ./overlaps { Bounds }
 
 part proofs/letters
@@ -66,7 +66,7 @@ fn foot_of(outlines: [Outline], members: [Size]) -> Vec2<F64> {
     }
   }
 
-  vec2(F64(least + greatest) / 2.0 / millionths, F64(first.baseline) / millionths)
+  vec2(F64(least + greatest) / 2.0 / millionths_per_unit, F64(first.baseline) / millionths_per_unit)
 }
 
 // Returns, for each outline, the first outline of the letter that it's in.

@@ -3,7 +3,7 @@ import vectors { Vec2 }
 import ./apex { Component, Offset, max_offset }
 import ./bearings { Direction }
 import ./closed_path { next_corner }
-import ./drawing { Corner, Outline, millionths }
+import ./drawing { Corner, Outline, millionths_per_unit }
 import ./gaps
 import ./split { Segment, segment_of }
 import ./wall { BaselineFault, Wall, edge_allowance }
@@ -97,7 +97,7 @@ pub fn offsets(wall: Wall, outline: Outline) -> List<Offset> {
 
 fn in_millionths(coordinate: F64) -> Component {
   limit = max_offset - drawing.max_coordinate
-  (coordinate * millionths).round().to_int(-limit, limit)
+  (coordinate * millionths_per_unit).round().to_int(-limit, limit)
     else panic("a cone's apex is within about 1e12 of its wall")
 }
 

@@ -24,14 +24,14 @@ pub type Segment {
   direction: Vec2<F64>,
   pub readonly length: F64,
   pub readonly ticks: Size,
-  foot: F64,  // how far along its line the apex is nearest
-  miss: F64,  // the distance from its line to the apex
+  closest_at: F64,  // how far along its line the apex is nearest
+  miss: F64,        // the distance from its line to the apex
   tightness: F64,
 }
   where 0.0 < length <= 3e6
     and 1 <= ticks <= 1 << 48
     and length <= 2e-6 * F64(ticks)
-    and foot.abs() <= 2e12
+    and closest_at.abs() <= 2e12
     and 0.0 <= miss <= 2e12
     and 0.0 <= tightness <= 2e6
 
@@ -44,7 +44,7 @@ pub fn Segment.new(start: Vec2<F64>, end: Vec2<F64>, apex: Vec2<F64>, tightness:
     length,
     ticks: (length / tick).round().to_int(1, 1 << 48)
       else panic("the corners differ and are in range"),
-    foot: direction.dot(apex - start),
+    closest_at: direction.dot(apex - start),
     miss: direction.cross(apex - start).abs(),
     tightness,
   }
@@ -64,7 +64,7 @@ pub fn Segment.distance(self, at: Size) -> F64 { @length * (F64(at) / F64(@ticks
 
 pub fn Segment.point(self, distance: F64) -> Vec2<F64> { @start + @direction * distance }
 
-pub fn Segment.nearest_to_apex(self) -> Vec2<F64> { @point(@foot.clamp(0.0, @length)) }
+pub fn Segment.nearest_to_apex(self) -> Vec2<F64> { @point(@closest_at.clamp(0.0, @length)) }
 
 // Whether the curve between two ticks is sure to stay within the tolerance of its chord.
 fn Segment.fits(self, from: Size, to: Size, tolerance: Tolerance) -> Bool {
@@ -82,8 +82,8 @@ fn Segment.fits(self, from: Size, to: Size, tolerance: Tolerance) -> Bool {
   if length / 2.0 <= allowed { return true }
 
   // The curvature is greatest where the piece is nearest to the apex.
-  from_foot = max(max(start - @foot, @foot - end), 0.0)
-  nearest = (@miss * @miss + from_foot * from_foot).sqrt()
+  from_closest = max(max(start - @closest_at, @closest_at - end), 0.0)
+  nearest = (@miss * @miss + from_closest * from_closest).sqrt()
   cube = nearest * nearest * nearest
   is_gentle = @tightness * @miss * @miss * length * length <= 8.0 * allowed * cube
   proof if is_gentle { nearest_point_decides(self, from, to, tolerance) }
@@ -135,7 +135,7 @@ pub spec fn Segment.is_within(self, from: Size, to: Size, tolerance: F64) -> Boo
 }
 
 spec fn Segment.to_apex(self, along: F64) -> F64 {
-  (@miss * @miss + (along - @foot) * (along - @foot)).sqrt()
+  (@miss * @miss + (along - @closest_at) * (along - @closest_at)).sqrt()
 }
 
 spec fn Segment.curvature(self, along: F64) -> F64 {

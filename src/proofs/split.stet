@@ -7,8 +7,8 @@ proof fn nearest_point_decides(segment: Segment, from: Size, to: Size, tolerance
   spec start = segment.distance(from)
   spec end = segment.distance(to)
   spec length = end - start
-  spec from_foot = max(max(start - segment.foot, segment.foot - end), 0.0)
-  spec nearest = (segment.miss * segment.miss + from_foot * from_foot).sqrt()
+  spec from_closest = max(max(start - segment.closest_at, segment.closest_at - end), 0.0)
+  spec nearest = (segment.miss * segment.miss + from_closest * from_closest).sqrt()
   spec cube = nearest * nearest * nearest
   spec bend = segment.tightness * segment.miss * segment.miss
 
@@ -25,8 +25,8 @@ proof fn nearest_point_decides(segment: Segment, from: Size, to: Size, tolerance
   } by {
     if start <= along <= end and segment.to_apex(along) >= 1e-6 {
       s = segment.to_apex(along)
-      gap_is_least(start, end, segment.foot, along)
-      nearest_is_least(segment.miss, from_foot, along - segment.foot)
+      gap_is_least(start, end, segment.closest_at, along)
+      nearest_is_least(segment.miss, from_closest, along - segment.closest_at)
       cube_is_less(nearest, s)
       sag_is_small(bend, length, cube, s * s * s, tolerance)
     }
@@ -39,12 +39,12 @@ proof fn tick_is_short(length: F64, from: F64, to: F64, ticks: F64) {
   claim length * (to / ticks) - length * (from / ticks) <= 4e-6
 }
 
-proof fn gap_is_least(start: F64, end: F64, foot: F64, along: F64) {
-  require 0.0 <= start <= along <= end <= 4e6, foot.abs() <= 2e12
+proof fn gap_is_least(start: F64, end: F64, closest_at: F64, along: F64) {
+  require 0.0 <= start <= along <= end <= 4e6, closest_at.abs() <= 2e12
   claim 0.0
-    <= max(max(start - foot, foot - end), 0.0)
-    <= (along - foot).abs() * (1.0 + 1e-15) + 1e-30
-  claim (along - foot).abs() <= 3e12
+    <= max(max(start - closest_at, closest_at - end), 0.0)
+    <= (along - closest_at).abs() * (1.0 + 1e-15) + 1e-30
+  claim (along - closest_at).abs() <= 3e12
 }
 
 proof fn nearest_is_least(miss: F64, least: F64, gap: F64) {
