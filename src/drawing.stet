@@ -53,15 +53,16 @@ type Entry = nothing | heading(Text) | corner(Corner) | baseline(Coordinate) | j
 
 // An outline that's still being read, and the line of its heading.
 data Draft {
+  name: Text,
   line: Int,
-  index: Size,
   baseline: Coordinate,
   corners: List<Corner> = [],
   joins: List<Size> = [],
 }
 
 pub fn parse(file: [u8]) -> List<Outline> {
-  var drafts = Map<Text, Draft>(), current: Text? = none, baseline: Coordinate = 0, line = 0
+  // The last draft is the one that's being read. `places` finds a draft by its name.
+  var drafts = List<Draft>(), places = Map<Text, Size>(), baseline: Coordinate = 0, line = 0
 
   // The first `baseline` line since the last heading. No corner may come after it.
   var baseline_line: Int? = none
@@ -72,18 +73,17 @@ pub fn parse(file: [u8]) -> List<Outline> {
     match entry {
       :nothing => {}
       :heading(name) => {
-        if drafts.has(name) { fail ParseError { line, problem: :repeated_name } }
-        drafts[name] = Draft { line, index: drafts.size, baseline }
-        current = name
+        if places.has(name) { fail ParseError { line, problem: :repeated_name } }
+        places[name] = drafts.size
+        drafts.push(Draft { name, line, baseline })
         baseline_line = none
       }
       :corner(corner) => {
-        name = current else fail ParseError { line, problem: :no_outline }
+        edit draft = drafts.last() else fail ParseError { line, problem: :no_outline }
         if baseline_line is some(stray) {
           fail ParseError { line: stray, problem: :stray_baseline }
         }
 
-        edit draft = drafts.get(name) else panic("each heading adds a draft")
         draft.corners.push(corner)
       }
       :baseline(y) => {
@@ -91,17 +91,16 @@ pub fn parse(file: [u8]) -> List<Outline> {
         baseline_line = baseline_line else line
       }
       :join(other) => {
-        name = current else fail ParseError { line, problem: :early_join }
-        earlier = drafts.get(other)?.index else fail ParseError { line, problem: :unknown_join }
-        if other == name { fail ParseError { line, problem: :unknown_join } }
-        edit draft = drafts.get(name) else panic("each heading adds a draft")
+        edit draft = drafts.last() else fail ParseError { line, problem: :early_join }
+        earlier = places.get(other) else fail ParseError { line, problem: :unknown_join }
+        if other == draft.name { fail ParseError { line, problem: :unknown_join } }
         draft.joins.push(earlier)
       }
     }
   }
 
   if drafts.is_empty() { fail ParseError { line, problem: :empty } }
-  drafts.map((name, draft) => finish(name, draft))
+  drafts.map(finish)
 }
 
 // LF, CR LF and a bare CR each end one line.
@@ -136,7 +135,7 @@ fn parse_coordinate(word: Str) -> Coordinate {
 }
 
 // Drops the segments that have no length, such as the last if the first corner is repeated there.
-fn finish(name: Str, draft: Draft) -> Outline {
+fn finish(draft: Draft) -> Outline {
   var corners = copy draft.corners
   corners.dedup()
   if corners.size > 1 and corners.first() == corners.last() { _ = corners.pop() }
@@ -144,5 +143,5 @@ fn finish(name: Str, draft: Draft) -> Outline {
     fail ParseError { line: draft.line, problem: :too_few_corners }
   }
 
-  Outline { name, corners, baseline: draft.baseline, joins: draft.joins }
+  Outline { name: draft.name, corners, baseline: draft.baseline, joins: draft.joins }
 }
