@@ -40,6 +40,10 @@ pub fn Lettering.new(outlines: [Outline]) -> Lettering {
       letter_of[j] < groups.size and firsts[j] <= j and letter_of[j] == letter_of[firsts[j]]
     }
 
+    invariant every at, members in groups {
+      every j in members { j < i and letter_of[j] == at }
+    }
+
     if first == i {
       letter_of.push(groups.size)
       groups.push([i])

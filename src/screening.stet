@@ -36,19 +36,12 @@ pub fn rejections(wall: Wall, outlines: [Outline], feet: [Vec2<F64>?]) -> List<R
 
   claim result.is_empty() == every i, outline in outlines { can_stand(wall, outline, feet[i]) }
 
-  var found = List<Rejection>()
-  for i, outline in outlines {
-    invariant every j in 0..i {
-      can_stand(wall, outlines[j], feet[j])
-        or found.any(rejection => rejection.name == outlines[j].name)
-    }
+  judged = List.filled_by(outlines.size, i => {
+    objection = try objection_at(wall, outlines[i], feet[i])
+    some(Rejection { name: outlines[i].name, objection })
+  })
 
-    if objection_at(wall, outline, feet[i]) is some(objection) {
-      found.push(Rejection { name: outline.name, objection })
-    }
-  }
-
-  found
+  judged.filter_map(rejection => rejection)
 }
 
 fn objection_at(wall: Wall, outline: Outline, foot: Vec2<F64>?) -> Objection? {
