@@ -20,7 +20,7 @@ test fixed {
   2e13 + 0.0625, 3 => "20000000000000.063"
 }
 
-// This is how every number was written before there was a choice of decimals.
+// The model starts from the six decimals that the standard library writes.
 fn with_six_decimals(number: F64) -> Text { number.round_to(6).to_fixed(6) }
 
 // Rounds those six decimals as on paper, a digit at a time.
@@ -45,7 +45,7 @@ fn rounded_by_hand(number: F64, decimals: Decimals) -> Text {
 
 type Halvings = Int where 0 <= it <= 62
 
-test "a number of any size is written as before, and then rounded as on paper" (
+test "a number of any size is rounded to six decimals, and from there as on paper" (
   digits: Int,
   halvings: Halvings,
 ) {

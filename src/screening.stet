@@ -105,28 +105,22 @@ fn overhang(wall: Wall, outline: Outline) -> Objection? {
 
   var past_top = 0.0, past_base = 0.0
   for i in 0..outline.corners.size {
-    invariant (past_top <= 1.5e-6)
+    invariant is_allowed_past_edge(past_top)
       == every j in 0..i { stays_below_top(wall, segment_of(wall, outline, j)) }
-    invariant (past_base <= 1.5e-6)
+    invariant is_allowed_past_edge(past_base)
       == every j in 0..i { stays_above_base(wall, segment_of(wall, outline, j)) }
 
     segment = segment_of(wall, outline, i)
     start = segment.point(0.0)
     nearest = segment.nearest_to_apex()
-    past_top = furthest(past_top, wall.past_top(start), wall.past_top(nearest))
-    past_base = furthest(past_base, wall.past_base(start), wall.past_base(nearest))
+    past_top = max(past_top, max(wall.past_top(start), wall.past_top(nearest)))
+    past_base = max(past_base, max(wall.past_base(start), wall.past_base(nearest)))
   }
 
-  // Put this way round, a NaN can't pass.
+  // `max` keeps a NaN, and put this way round, one can't pass.
   if not (past_top <= edge_allowance) { return :past_top(past_top) }
   if not (past_base <= edge_allowance) { return :past_base(past_base) }
   none
-}
-
-fn furthest(a: F64, b: F64, c: F64) -> F64 {
-  claim (result <= 1.5e-6) == (a <= 1.5e-6 and b <= 1.5e-6 and c <= 1.5e-6)
-
-  max(max(a, b), c)
 }
 
 pub fn Rejection.message(self) -> Text {
@@ -205,10 +199,15 @@ spec fn is_above_base(wall: Wall, outline: Outline) -> Bool {
 }
 
 spec fn stays_below_top(wall: Wall, segment: Segment) -> Bool {
-  wall.past_top(segment.point(0.0)) <= 1.5e-6 and wall.past_top(segment.nearest_to_apex()) <= 1.5e-6
+  is_allowed_past_edge(wall.past_top(segment.point(0.0)))
+    and is_allowed_past_edge(wall.past_top(segment.nearest_to_apex()))
 }
 
 spec fn stays_above_base(wall: Wall, segment: Segment) -> Bool {
-  wall.past_base(segment.point(0.0)) <= 1.5e-6
-    and wall.past_base(segment.nearest_to_apex()) <= 1.5e-6
+  is_allowed_past_edge(wall.past_base(segment.point(0.0)))
+    and is_allowed_past_edge(wall.past_base(segment.nearest_to_apex()))
 }
+
+// This is README.md's figure. It isn't taken from `edge_allowance`, so that a slip there breaks the
+// proof rather than changing the claim too.
+spec fn is_allowed_past_edge(distance: F64) -> Bool { distance <= 1.5e-6 }
