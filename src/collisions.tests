@@ -1,12 +1,8 @@
 import math { tau }
 import ./layout { Layout }
+import ./sample_walls { roof }
 import ./sites { Shape, Site, outline_text }
 import ./wall { Cone, Placement }
-
-// Its fan is 288 degrees wide. The origin is on the rim, and the apex is at (0, 500).
-fn roof() -> Wall {
-  Wall(Cone { base_radius: 400.0, top_radius: 0.0, height: 300.0 }, Placement { height: 0.0 })
-}
 
 const rim = tau * 400.0
 
@@ -48,13 +44,13 @@ test "letters that touch collide, and ones that are 0.00001 apart don't, on any 
 }
 
 test "a letter that laps itself doesn't collide, nor does one that winds between its laps" {
-  spire =
+  pole =
     Wall(Cone { base_radius: 10.0, top_radius: 9.9, height: 900.0 }, Placement { height: 450.0 })
   belt = "outline belt\n-100 0\n100 0\n100 20\n-100 20\noutline hole\n-90 10\n90 10\n"
-  expect colliding(spire, belt).is_empty()
+  expect colliding(pole, belt).is_empty()
   helix = "outline a\n-200 0\n200 300\n"
-  expect colliding(spire, "{helix}outline b\n-170 0\n230 300").is_empty()
-  expect colliding(spire, "{helix}outline b\n-170 0\n270 300") == ["a", "b"]
+  expect colliding(pole, "{helix}outline b\n-170 0\n230 300").is_empty()
+  expect colliding(pole, "{helix}outline b\n-170 0\n270 300") == ["a", "b"]
 }
 
 // Returns a band about the roof's apex, whose letter's foot is `foot_degrees` around the fan.

@@ -1,3 +1,5 @@
+import ./text_files { LineEnd }
+
 const sample = "# A sign\n\noutline big A\n0 0\n1.5 -2e1\n0.0000014 3\noutline #\n1 1\n2 2\n"
 
 test "outlines are read in order, to the nearest millionth" {
@@ -13,12 +15,6 @@ test "outlines are read in order, to the nearest millionth" {
 
 test "a byte-order mark, CR LF and tabs change nothing" {
   expect parse("\u{feff}outline\ta\r\n  0\t0\r\n1 1\r\n") == parse("outline a\n0 0\n1 1")
-}
-
-table LineEnd | characters: Str {
-  lf          | "\n"
-  cr_lf       | "\r\n"
-  cr          | "\r"
 }
 
 // How a line ends, and the comments and empty lines that follow it.

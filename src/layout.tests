@@ -1,14 +1,11 @@
 import math { pi }
 import vectors { vec2 }
 import ./drawing { Corner }
-import ./sites { Site, WholeDegrees, outline_text, roof_stroke }
+import ./sample_walls { roof, roof_stroke }
+import ./sites { Site, WholeDegrees, outline_text }
 import ./wall { Cone, Placement }
 
-// Its fan is 288 degrees wide. The origin is on the rim, and the apex is at (0, 500).
-fn on_roof(file: Str) -> Layout {
-  roof = Cone { base_radius: 400.0, top_radius: 0.0, height: 300.0 }
-  Layout(Wall(roof, Placement { height: 0.0 }), drawing.parse(file))
-}
+fn on_roof(file: Str) -> Layout { Layout(roof(), drawing.parse(file)) }
 
 fn Layout.points(self, name: Str, tolerance: Tolerance) -> List<Point> {
   var points = List<Point>()

@@ -6,10 +6,11 @@ import server/scenarios {
 }
 import sim
 import vectors { Vec3, vec3 }
-import ./sites { roof_stroke }
+import ./sample_walls { roof_stroke }
+import ./text_files { TextFile }
 
 // The origin is 250 from the apex, where the radius is 150.
-const cone = "--base-radius 300 --top-radius 0 --height 400 --at-height 200"
+const pointed = "--base-radius 300 --top-radius 0 --height 400 --at-height 200"
 const stroke = "outline I\n0 0\n0 50\n"
 const stroke_points = """
   outline,x,y,z,distance,flat_x,flat_y
@@ -37,8 +38,8 @@ fn refusal_to_overwrite(name: Str) -> CommandResult {
 test "points come from a file or standard input, and go to a file or standard output"
     with scenarios {
   with_tool(() => {
-    expect run_command("{cone} --tolerance 0.1 in") == CommandResult { stdout: stroke_points }
-    expect run_command("{cone} --tolerance 0.1 -o out", input: stroke) == CommandResult {}
+    expect run_command("{pointed} --tolerance 0.1 in") == CommandResult { stdout: stroke_points }
+    expect run_command("{pointed} --tolerance 0.1 -o out", input: stroke) == CommandResult {}
     expect read_file("out") == stroke_points
   })
 }
@@ -52,7 +53,7 @@ test "the placement's options move the lettering" with scenarios {
       ("--azimuth -75", "212.132034,0.000000,117.157288"),
       ("--rotate 180", "54.903811,-204.903811,117.157288"),
     ] {
-      run = run_command("{cone} --tolerance 999 {options}", input: "outline A\n0 0\n250 0")
+      run = run_command("{pointed} --tolerance 999 {options}", input: "outline A\n0 0\n250 0")
       expect run.stdout.lines()[2] == "A,{end},250.000000,250.000000,0.000000"
     }
   })
@@ -60,7 +61,7 @@ test "the placement's options move the lettering" with scenarios {
 
 test "a name is quoted if it has to be" with scenarios {
   with_tool(() => {
-    run = run_command("{cone} --tolerance 1", input: "outline É, \"big\"\n0 0\n0 50")
+    run = run_command("{pointed} --tolerance 1", input: "outline É, \"big\"\n0 0\n0 50")
     expect run.stdout.lines()[1].starts_with("\"É, \"\"big\"\"\",150.000000,")
   })
 }
@@ -73,9 +74,9 @@ test "every rejected outline is named, and nothing is written" with scenarios {
 
     """
   with_tool(() => {
-    expect run_command("{cone} --tolerance 1", input: input)
+    expect run_command("{pointed} --tolerance 1", input: input)
       == CommandResult { exit_code: 1, stderr }
-    expect run_command("{cone} --tolerance 1 -o old", input: input)
+    expect run_command("{pointed} --tolerance 1 -o old", input: input)
       == CommandResult { exit_code: 1, stderr }
     expect read_file("old") == old_points
   })
@@ -280,19 +281,19 @@ test "the most nearly upright wall is accepted" with scenarios {
 
 test "input that can't be used is refused with 2" with scenarios {
   with_tool(() => {
-    expect run_command("{cone} --tolerance 1 x") == refusal(2, "\"x\": no such file or folder")
-    expect run_command("{cone} --tolerance 1", input: "\n1 2")
+    expect run_command("{pointed} --tolerance 1 x") == refusal(2, "\"x\": no such file or folder")
+    expect run_command("{pointed} --tolerance 1", input: "\n1 2")
       == refusal(2, "line 2: a corner has to come after a line `outline NAME`")
-    expect run_command("{cone} --tolerance 1 --at-height 401 in")
+    expect run_command("{pointed} --tolerance 1 --at-height 401 in")
       == refusal(2, "the placement is above the top of the wall")
-    expect run_command("{cone} --tolerance 1 in -o ./in")
+    expect run_command("{pointed} --tolerance 1 in -o ./in")
       == refusal(2, "the points would overwrite \"./in\", which is the file of outlines")
     expect read_file("in") == stroke
     for option in [
       "--tolerance 0", "--tolerance nan", "--height 0", "--top-radius -1", "--top-radius 300",
       "--rotate 361",
     ] {
-      run = run_command("{cone} --tolerance 1 {option} in")
+      run = run_command("{pointed} --tolerance 1 {option} in")
       expect run.exit_code == 2 and run.stdout == ""
     }
   })
@@ -319,7 +320,7 @@ test "a drawing isn't overwritten when it comes through standard input" with sce
         refusal_to_overwrite("sign")
       }
 
-      expect run_command("{cone} --tolerance 1 -o sign", input: input) == expected
+      expect run_command("{pointed} --tolerance 1 -o sign", input: input) == expected
       expect read_file("sign") == file
     }
   })
@@ -330,7 +331,7 @@ test "a drawing isn't overwritten when it had to be converted on its way in" wit
   with_tool(() => {
     write_file("sign", latin_1)
     expect looks_like_drawing("sign")
-    expect run_command("{cone} --tolerance 1 -o sign", input: "# Café\n{stroke}")
+    expect run_command("{pointed} --tolerance 1 -o sign", input: "# Café\n{stroke}")
       == refusal_to_overwrite("sign")
     expect read_file_bytes("sign") == latin_1
   })
@@ -400,7 +401,7 @@ test "a file is replaced just if it's empty, or is the header and then only poin
     and lines[1..].all(line => line == "" or line == header or is_row_by_hand(line))
   with_tool(() => {
     write_file("art", file)
-    run = run_command("{cone} --tolerance 1 -o art", input: stroke)
+    run = run_command("{pointed} --tolerance 1 -o art", input: stroke)
     if file.is_empty() or (has_header and has_only_points) {
       expect run == CommandResult {} and read_file("art") == stroke_points
     } else {
@@ -462,12 +463,12 @@ test "earlier points are replaced, but not if any one line is something else" (
   at = Int(place) % (lines.size + 1)
   with_tool(() => {
     write_file("out", start + lines.join("") + end)
-    expect run_command("{cone} --tolerance 1 in -o out") == CommandResult {}
+    expect run_command("{pointed} --tolerance 1 in -o out") == CommandResult {}
     expect read_file("out") == stroke_points
     for other in OtherLine.all {
       file = "{start}{lines[..at].join("")}\n{other.text}{lines[at..].join("")}{end}"
       write_file("out", file)
-      expect run_command("{cone} --tolerance 1 in -o out") == refusal_to_overwrite("out")
+      expect run_command("{pointed} --tolerance 1 in -o out") == refusal_to_overwrite("out")
       expect read_file("out") == file
     }
   })
@@ -480,9 +481,9 @@ test "whatever the command writes counts as earlier points" (words: Text, decima
   names = ["{allowed}.", "\u{feff}", "\u{a0}", "\"", "#", header]
   input = names.map(name => "outline {name}\n0 0\n-50 -50\n").join("")
   with_tool(() => {
-    expect run_command("{cone} --tolerance 1 --decimals {decimals} -o out", input: input)
+    expect run_command("{pointed} --tolerance 1 --decimals {decimals} -o out", input: input)
       == CommandResult {}
-    expect run_command("{cone} --tolerance 1 in -o out") == CommandResult {}
+    expect run_command("{pointed} --tolerance 1 in -o out") == CommandResult {}
     expect read_file("out") == stroke_points
   })
 }
@@ -490,42 +491,10 @@ test "whatever the command writes counts as earlier points" (words: Text, decima
 test "a drawing that this user may not read isn't overwritten" with scenarios {
   with_tool(() => {
     file_details.chmod("in", 0x80)  // It may only be written.
-    expect run_command("{cone} --tolerance 1 -o in", input: stroke)
+    expect run_command("{pointed} --tolerance 1 -o in", input: stroke)
       == refusal(3, "couldn't write the points: \"in\": access is denied")
     expect read_file("in") == stroke
   })
-}
-
-// The ways in which editors save text.
-type Charset = utf8 | marked_utf8 | latin_1 | utf16_little | utf16_big
-
-table LineEnd | characters: Str {
-  lf          | "\n"
-  cr_lf       | "\r\n"
-  cr          | "\r"
-}
-
-// A line that may come before the first heading. In UTF-16, č and 上 hold the bytes of CR and LF.
-type Preface = blank | spaces | comment(Text) | foreign_comment
-
-data TextFile { charset: Charset, line_end: LineEnd, preface: List<Preface> }
-
-fn TextFile.ending_with(self, body: [Str]) -> List<u8> {
-  lines = @preface.map(line => match line {
-    :blank => ""
-    :spaces => " \t"
-    :comment(words) => " #{words.replace("\n", " ").replace("\r", " ")}"
-    :foreign_comment => "# Café č 上 x"
-  })
-
-  text = (lines + body.map(line => "{line}")).join(@line_end.characters)
-  match @charset {
-    :utf8 => copy text.bytes
-    :marked_utf8 => concat(["\u{feff}", text])
-    :latin_1 => text.chars.map(c => u8.of(Int(c)) else '?')
-    :utf16_little => "\u{feff}{text}".to_utf16().flat_map(unit => concat([unit.le_bytes()]))
-    :utf16_big => "\u{feff}{text}".to_utf16().flat_map(unit => concat([unit.be_bytes()]))
-  }
 }
 
 test "a drawing is kept and told from other text, whatever its encoding, comments and first name" (
@@ -536,12 +505,12 @@ test "a drawing is kept and told from other text, whatever its encoding, comment
   notes = file.ending_with(["outlines to do", "H"])
   with_tool(() => {
     write_file("sign", sign)
-    expect run_command("{cone} --tolerance 1 -o sign", input: stroke)
+    expect run_command("{pointed} --tolerance 1 -o sign", input: stroke)
       == refusal_to_overwrite("sign")
     expect read_file_bytes("sign") == sign
 
     write_file("notes", notes)
-    expect run_command("{cone} --tolerance 1 -o notes", input: stroke)
+    expect run_command("{pointed} --tolerance 1 -o notes", input: stroke)
       == refusal_to_overwrite("notes")
     expect read_file_bytes("notes") == notes
     expect looks_like_drawing("sign") and not looks_like_drawing("notes")
@@ -553,7 +522,7 @@ test "a drawing may begin with its baseline" (file: TextFile) with scenarios {
   with_tool(() => {
     write_file("sign", sign)
     expect looks_like_drawing("sign")
-    expect run_command("{cone} --tolerance 1 -o sign", input: stroke)
+    expect run_command("{pointed} --tolerance 1 -o sign", input: stroke)
       == refusal_to_overwrite("sign")
     for line in ["baselines to do", "butline I", "oaseline 20"] {
       write_file("notes", file.ending_with([line]))
@@ -565,12 +534,13 @@ test "a drawing may begin with its baseline" (file: TextFile) with scenarios {
 test "without --level, baselines and joins are checked and otherwise ignored" with scenarios {
   dot = "outline dot\n90 60\n90 70\n"
   with_tool(() => {
-    plain = run_command("{cone} --tolerance 1", input: stroke + dot)
+    plain = run_command("{pointed} --tolerance 1", input: stroke + dot)
     expect plain.exit_code == 0
-    expect run_command("{cone} --tolerance 1", input: "baseline 900\n{stroke}{dot}join I") == plain
-    expect run_command("{cone} --tolerance 1", input: "{stroke}join dot\n{dot}")
+    expect run_command("{pointed} --tolerance 1", input: "baseline 900\n{stroke}{dot}join I")
+      == plain
+    expect run_command("{pointed} --tolerance 1", input: "{stroke}join dot\n{dot}")
       == refusal(2, "line 4: a line `join NAME` has to name an earlier outline")
-    expect run_command("{cone} --tolerance 1", input: "baseline low\n{stroke}")
+    expect run_command("{pointed} --tolerance 1", input: "baseline low\n{stroke}")
       == refusal(2, "line 1: expected `baseline Y`, where Y is one number")
   })
 }
@@ -580,7 +550,7 @@ test "an empty file and earlier points are replaced, even after a spreadsheet ha
   resaved = (old_points + "old,4,5,6,7,8,9\n".repeat(30)).replace("\n", "\r\n")
   with_tool(() => {
     write_file("out", each(stroke_points + old_points, "", header, resaved, "\u{feff}{resaved}"))
-    expect run_command("{cone} --tolerance 1 -o out", input: stroke) == CommandResult {}
+    expect run_command("{pointed} --tolerance 1 -o out", input: stroke) == CommandResult {}
     expect read_file("out") == stroke_points
   })
 }
@@ -589,25 +559,26 @@ test "notes, and a file that's nearly empty or nearly points, are kept" with sce
   file = each("# notes\n", "outlines to do\n", "\n", "\u{feff}", "{header},notes\n", "{header}\rI")
   with_tool(() => {
     write_file("out", file)
-    expect run_command("{cone} --tolerance 1 -o out", input: stroke) == refusal_to_overwrite("out")
+    expect run_command("{pointed} --tolerance 1 -o out", input: stroke)
+      == refusal_to_overwrite("out")
     expect read_file("out") == file
   })
 }
 
 test "output that can't be written ends the tool with 3" with scenarios {
   with_tool(() => {
-    expect run_command("{cone} --tolerance 1 in -o nowhere/out")
+    expect run_command("{pointed} --tolerance 1 in -o nowhere/out")
       == refusal(3, "couldn't write the points: \"nowhere/out\": no such file or folder")
   })
 }
 
 test "whatever fails, the output is the old file or the whole new one" with scenarios {
-  with_tool(() => check_all_or_nothing("{cone} --tolerance 1 in -o old"))
+  with_tool(() => check_all_or_nothing("{pointed} --tolerance 1 in -o old"))
 }
 
 test "a reader that goes away ends the tool with 141" with scenarios {
   with_tool(() => {
-    process = start_command("{cone} --tolerance 1 in")
+    process = start_command("{pointed} --tolerance 1 in")
     process.close_output()
     expect process.wait_for_exit(1m) == 141
   })
@@ -932,11 +903,11 @@ test "fewer decimals don't round an outline back onto the wall" with scenarios {
 }
 
 test "points with any number of decimals are earlier points" with scenarios {
-  options = "{cone} --tolerance 50 --inside --azimuth 90 --decimals {each(0..=6)} in"
+  options = "{pointed} --tolerance 50 --inside --azimuth 90 --decimals {each(0..=6)} in"
   with_tool(() => {
     expect run_command("{options} -o old") == CommandResult {}
     expect read_file("old") == run_command(options).stdout
-    expect run_command("{cone} --tolerance 50 in -o old") == CommandResult {}
+    expect run_command("{pointed} --tolerance 50 in -o old") == CommandResult {}
     expect read_file("old") == stroke_points
   })
 }
@@ -981,9 +952,9 @@ test "a fine tolerance is refused even if these points would keep it" with scena
   // This one's end is 0.25 further up the slope.
   longer = "outline I\n0 0\n0 50.25\n"
   with_tool(() => {
-    expect run_command("{cone} --tolerance 1 --decimals 0 in") == CommandResult { stdout }
-    expect run_command("{cone} --tolerance 0.0001 --decimals 0 in") == too_few_decimals(0)
-    expect run_command("{cone} --tolerance {each("0.249", "0.251")} --decimals 0", input: longer)
+    expect run_command("{pointed} --tolerance 1 --decimals 0 in") == CommandResult { stdout }
+    expect run_command("{pointed} --tolerance 0.0001 --decimals 0 in") == too_few_decimals(0)
+    expect run_command("{pointed} --tolerance {each("0.249", "0.251")} --decimals 0", input: longer)
       == too_few_decimals(0)
   })
 }
@@ -1057,7 +1028,7 @@ test "a drawing that's copied to the name after -o during a run is kept" with sc
       (run, was_copied) = sim.pause_at_file_operation(
         operation,
         1m,
-        () => run_command("{cone} --tolerance 1 in -o out"),
+        () => run_command("{pointed} --tolerance 1 in -o out"),
         _ => {
           is_saving = draft_size() is not none
           if is_saving { write_file("out", stroke) }
@@ -1105,7 +1076,7 @@ test "whenever the file changes before the points are saved, it's judged as it t
       (run, seen) = sim.pause_at_file_operation(
         operation,
         1m,
-        () => run_command("{cone} --tolerance 1 in -o out"),
+        () => run_command("{pointed} --tolerance 1 in -o out"),
         _ => {
           meddling.apply("out")
           (read_file("out"), draft_size() else 0)
@@ -1131,7 +1102,7 @@ test "whenever the file changes before the points are saved, it's judged as it t
 
 test "two runs that save to one file leave the whole sign of one of them" with scenarios {
   with_tool(() => {
-    check_concurrent("{cone} --tolerance 1 in -o old", "{tower} --tolerance 1 in -o old")
+    check_concurrent("{pointed} --tolerance 1 in -o old", "{tower} --tolerance 1 in -o old")
   })
 }
 
@@ -1144,7 +1115,7 @@ test "a file that's emptied during the last look is kept" with scenarios {
       (run, seen) = sim.pause_at_file_operation(
         operation,
         1m,
-        () => run_command("{cone} --tolerance 1 in -o out"),
+        () => run_command("{pointed} --tolerance 1 in -o out"),
         _ => {
           write_file("out", "")
           draft_size()
@@ -1249,7 +1220,7 @@ test "a segment that crosses the apex is rejected, though its corners are well c
   input = "{stroke}outline crossbar\n-100 250\n100 250\n"
   reason = "touches or crosses the apex, on its segment from (-100, 250) to (100, 250)"
   with_tool(() => {
-    expect run_command("{cone} --tolerance 200", input: input)
+    expect run_command("{pointed} --tolerance 200", input: input)
       == refusal(1, "outline \"crossbar\" {reason}")
   })
 }

@@ -1,13 +1,7 @@
 import vectors { Vec2, vec2 }
+import ./sample_walls { cut_short, funnel, pointed }
 import ./sites { Site, outline_text }
 import ./wall { Cone, Placement }
-
-// On both, the origin is 250 along the slope from the top and from the base.
-const pointed = Cone { base_radius: 300.0, top_radius: 0.0, height: 400.0 }
-const funnel = Cone { base_radius: 0.0, top_radius: 300.0, height: 400.0 }
-
-// Its apex is 500 from the origin, and its top is 250.
-const cut_short = Cone { base_radius: 450.0, top_radius: 150.0, height: 400.0 }
 
 fn messages(cone: Cone, file: Str) -> List<Text> {
   placed = Wall(cone, Placement { height: 200.0 })

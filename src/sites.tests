@@ -6,11 +6,11 @@ import ./wall { Cone, Placement, Wall }
 
 pub table Shape   | base_radius: F64 | top_radius: F64 | height: F64 {
   pointed         | 300.0            | 0.0             | 400.0
-  tower           | 500.0            | 400.0           | 1000.0
-  funnel          | 0.0              | 600.0           | 500.0
+  chimney         | 500.0            | 400.0           | 1000.0
+  hopper          | 0.0              | 600.0           | 500.0
   flared          | 200.0            | 450.0           | 700.0
   spire           | 10.0             | 0.0             | 900.0
-  roof            | 900.0            | 0.0             | 20.0
+  nearly_flat     | 900.0            | 0.0             | 20.0
   nearly_cylinder | 100.0            | 99.998          | 1000.0
 }
 
@@ -131,16 +131,6 @@ pub fn Survey.may_be_rejected(self) -> Bool {
 
 pub fn outline_text(name: Str, corners: [Vec2<F64>]) -> Text {
   "outline {name}\n{corners.map(corner => "{corner.x} {corner.y}\n").join("")}"
-}
-
-// Returns an outline between two angles about an apex that's at (0, 500).
-pub fn roof_stroke(name: Str, from_degrees: Int, to_degrees: Int, reach: F64 = 300.0) -> Text {
-  ends = [from_degrees, to_degrees].map(degrees => {
-    angle = F64(degrees).to_radians()
-    "{reach * angle.sin()} {500.0 - reach * angle.cos()}\n"
-  })
-
-  "outline {name}\n{ends.join("")}"
 }
 
 pub fn distance_to_chord(point: Vec3<F64>, start: Vec3<F64>, end: Vec3<F64>) -> F64 {

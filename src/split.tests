@@ -47,11 +47,11 @@ test "the pieces are shortest where the segment passes the apex" {
 }
 
 test "the bound is tight, so points aren't wasted" {
-  tower = Wall(
+  chimney = Wall(
     Cone { base_radius: 500.0, top_radius: 400.0, height: 1000.0 },
     Placement { height: 500.0 },
   )
-  errors = chord_errors(tower, vec2(-900.0, 0.0), vec2(900.0, 0.0), 0.01)
+  errors = chord_errors(chimney, vec2(-900.0, 0.0), vec2(900.0, 0.0), 0.01)
   expect errors.size > 100 and errors.all(error => 0.009 < error <= 0.01)
 }
 

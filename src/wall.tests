@@ -1,8 +1,5 @@
+import ./sample_walls { cut_short, funnel, pointed }
 import ./sites { Site }
-
-// Its slope is 500 long, and its fan is 216 degrees wide.
-const pointed = Cone { base_radius: 300.0, top_radius: 0.0, height: 400.0 }
-const funnel = Cone { base_radius: 0.0, top_radius: 300.0, height: 400.0 }
 
 fn Wall.land(self, x: F64, y: F64) -> Vec3<F64> { @roll(@to_fan(vec2(x, y)), 0.0) }
 
@@ -96,7 +93,6 @@ test "the apex is in the same place in the drawing as in the fan" (site: Site) {
 test "a baseline may be a millionth past an edge, but not two millionths from the apex" {
   fifths = each(0..=100)
   placement = Placement { height: 4.0 * F64(fifths) }
-  cut_short = Cone { base_radius: 450.0, top_radius: 150.0, height: 400.0 }
 
   // These are in millionths up the slope from the base.
   cases: List<(Cone, Int, BaselineFault?)> = [
