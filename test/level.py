@@ -1,19 +1,16 @@
 #!/usr/bin/env python3
 """Sets large signs level with the built program, and measures them against a plain model."""
 import math
-import os
 import re
-import subprocess
+
+import program
 
 # The wall's sine is 0.6. The origin is 10000 from the apex, where the radius is 6000.
 WALL = "--base-radius 9000 --top-radius 3000 --height 8000 --at-height 4000".split()
 
 
 def run(outlines):
-    drawing = "".join(f"outline {name}\n" + "".join(f"{x:.6f} {y:.6f}\n" for x, y in corners)
-                      for name, corners in enumerate(outlines))
-    return subprocess.run([os.environ["PROGRAM"], *WALL, "--tolerance=0.1", "--level"],
-                          input=drawing, capture_output=True, text=True, timeout=60)
+    return program.run([*WALL, "--tolerance=0.1", "--level"], outlines, timeout=60)
 
 
 def land(x, y, foot):
@@ -34,8 +31,8 @@ def measure(outlines, feet):
 
 def slanted_oval(foot, size):
     turns = [math.tau * i / 2500 for i in range(2500)]
-    return [(foot + size * (40 * math.cos(turn) + 120 * math.sin(turn)),
-             150 + size * 150 * math.sin(turn)) for turn in turns]
+    return [(round(foot + size * (40 * math.cos(turn) + 120 * math.sin(turn)), 6),
+             round(150 + size * 150 * math.sin(turn), 6)) for turn in turns]
 
 
 def traced_letters(feet):

@@ -5,11 +5,11 @@ import cmath
 import csv
 import itertools
 import math
-import os
 import random
 import re
-import subprocess
 from dataclasses import dataclass
+
+import program
 
 
 @dataclass
@@ -33,10 +33,8 @@ class Site:
         options = [f"--{name.replace('_', '-')}={value}"
                    for name, value in vars(self).items() if name != "inside"]
         options += [f"--tolerance={tolerance}"] + ["--inside"] * self.inside
-        drawing = "".join(f"outline {name}\n" + "".join(f"{x} {y}\n" for x, y in outline.corners)
-                          for name, outline in enumerate(outlines))
-        return subprocess.run([os.environ["PROGRAM"], *options, *more_options], input=drawing,
-                              capture_output=True, text=True, timeout=100)
+        return program.run([*options, *more_options], [outline.corners for outline in outlines],
+                           timeout=100)
 
     def cone(self):
         """Returns the apex's height, the wall's angle to its axis, and 1 if it narrows or -1."""
