@@ -59,6 +59,15 @@ test "the placement's options move the lettering" with scenarios {
   })
 }
 
+test "the last of an option that's given twice counts" with scenarios {
+  input = "outline A\n0 0\n100 0\n"
+  with_tool(() => {
+    fine = run_command("{pointed} --tolerance 1", input: input)
+    expect run_command("{pointed} --tolerance 999 --tolerance 1", input: input) == fine
+    expect run_command("{pointed} --tolerance 1 --tolerance 999", input: input) != fine
+  })
+}
+
 test "a name is quoted if it has to be" with scenarios {
   with_tool(() => {
     run = run_command("{pointed} --tolerance 1", input: "outline É, \"big\"\n0 0\n0 50")
@@ -97,15 +106,15 @@ test "a drawing that laps the wall is written, with a warning" with scenarios {
 }
 
 // The apex is at (0, 500), and the fan reaches 144 degrees to each side of the origin.
-const roof = "--base-radius 400 --top-radius 0 --height 300 --at-height 0 --tolerance 999"
+const roof = "--base-radius 400 --top-radius 0 --height 300 --at-height 0"
 
 test "a logo isn't moved by one in front and one on the other side" with scenarios {
   front = "outline front\n-50 200\n50 200\n"
   right = "outline right\n250 700\n200 750\n"
   left = "outline left\n-250 650\n-200 750\n"
   with_tool(() => {
-    without_left = run_command(roof, input: front + right)
-    run = run_command(roof, input: front + right + left)
+    without_left = run_command("{roof} --tolerance 999", input: front + right)
+    run = run_command("{roof} --tolerance 999", input: front + right + left)
     expect run.exit_code == 0 and run.stderr == "" and without_left.stderr == ""
     expect rows_of("right", run) == rows_of("right", without_left)
   })
@@ -171,10 +180,11 @@ type OnFan = Int where -141 <= it <= 141
 type Logos = List<OnFan> where 1 <= it.size <= 5
 
 fn expect_each_lands_as_by_itself(outlines: [Text]) {
-  together = run_command(roof, input: outlines.join(""))
+  together = run_command("{roof} --tolerance 999", input: outlines.join(""))
   expect together.exit_code == 0
   for i, outline in outlines {
-    expect rows_of("{i}", together) == rows_of("{i}", run_command(roof, input: outline))
+    expect rows_of("{i}", together)
+      == rows_of("{i}", run_command("{roof} --tolerance 999", input: outline))
   }
 
   expect not together.stderr.contains("outline")  // No warning names one.
@@ -200,14 +210,16 @@ test "strokes that join in a ring are refused" with scenarios {
   with_tool(() => {
     run = run_command("{roof} --tolerance 50", input: ring)
     expect run == refusal(1, no_gap)
-    expect run_command("{roof} -o old", input: ring) == run and read_file("old") == old_points
-    expect run_command("{roof} -o new", input: ring) == run and read_file("new") is none
+    expect run_command("{roof} --tolerance 999 -o old", input: ring) == run
+      and read_file("old") == old_points
+    expect run_command("{roof} --tolerance 999 -o new", input: ring) == run
+      and read_file("new") is none
   })
 }
 
 test "if an outline is rejected, nothing is said of a gap" with scenarios {
   with_tool(() => {
-    expect run_command(roof, input: "{ring}outline low\n0 0\n0 -10\n")
+    expect run_command("{roof} --tolerance 999", input: "{ring}outline low\n0 0\n0 -10\n")
       == refusal(1, "outline \"low\" runs 10 past the base of the wall")
   })
 }
@@ -229,7 +241,7 @@ test "staggered rows that would part a letter from its hole are refused" with sc
     roof_stroke("front", -70, 70) + roof_stroke("right", 60, 175) + roof_stroke("left", -175, -60)
   letter = roof_stroke("letter", 168, 190) + roof_stroke("hole", 182, 186)
   with_tool(() => {
-    expect run_command(roof, input: rows + letter) == refusal(1, no_gap)
+    expect run_command("{roof} --tolerance 999", input: rows + letter) == refusal(1, no_gap)
   })
 }
 
@@ -250,7 +262,7 @@ test "outlines that meet in the drawing meet on the wall, or nothing is written"
   ends.dedup()
   outlines = List.filled_by(ends.size - 1, i => roof_stroke("{i}", ends[i], ends[i + 1]))
   with_tool(() => {
-    run = run_command(roof, input: outlines.join(""))
+    run = run_command("{roof} --tolerance 999", input: outlines.join(""))
     if ends.last() == start + 360 {
       expect run == refusal(1, no_gap)
       return
