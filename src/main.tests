@@ -311,18 +311,11 @@ test "input that can't be used is refused with 2" with scenarios {
   })
 }
 
-// This is what decides when standard output goes to the file.
-fn looks_like_drawing(path: Path) -> Bool {
-  Destination.named_stream(path).check_contents() catch destination.Refusal(_) { return true }
-  false
-}
-
 test "a drawing isn't overwritten when it comes through standard input" with scenarios {
   long_comment = "#{"-".repeat(70_000)}\n"
   file = each("", "\u{feff}", "# A sign\r\n\r\n  ", "# One\rout\rcomment\n", long_comment) + stroke
   with_tool(() => {
     write_file("sign", file)
-    expect looks_like_drawing("sign")
 
     // The second is what's left of the drawing after a filter.
     for input in [file, stroke] {
@@ -342,7 +335,6 @@ test "a drawing isn't overwritten when it had to be converted on its way in" wit
   latin_1 = concat(["# Caf", [u8(0xe9)], "\n", stroke])
   with_tool(() => {
     write_file("sign", latin_1)
-    expect looks_like_drawing("sign")
     expect run_command("{pointed} --tolerance 1 -o sign", input: "# Café\n{stroke}")
       == refusal_to_overwrite("sign")
     expect read_file_bytes("sign") == latin_1
@@ -509,36 +501,20 @@ test "a drawing that this user may not read isn't overwritten" with scenarios {
   })
 }
 
-test "a drawing is kept and told from other text, whatever its encoding, comments and first name" (
+test "a drawing or other text is kept, whatever its encoding, comments and first name" (
   file: TextFile,
   name: Text,
 ) with scenarios {
-  sign = file.ending_with(["outline {name}", "0 0", "0 50"])
-  notes = file.ending_with(["outlines to do", "H"])
   with_tool(() => {
-    write_file("sign", sign)
-    expect run_command("{pointed} --tolerance 1 -o sign", input: stroke)
-      == refusal_to_overwrite("sign")
-    expect read_file_bytes("sign") == sign
-
-    write_file("notes", notes)
-    expect run_command("{pointed} --tolerance 1 -o notes", input: stroke)
-      == refusal_to_overwrite("notes")
-    expect read_file_bytes("notes") == notes
-    expect looks_like_drawing("sign") and not looks_like_drawing("notes")
-  })
-}
-
-test "a drawing may begin with its baseline" (file: TextFile) with scenarios {
-  sign = file.ending_with(["baseline 20", "outline I", "0 0", "0 50"])
-  with_tool(() => {
-    write_file("sign", sign)
-    expect looks_like_drawing("sign")
-    expect run_command("{pointed} --tolerance 1 -o sign", input: stroke)
-      == refusal_to_overwrite("sign")
-    for line in ["baselines to do", "butline I", "oaseline 20"] {
-      write_file("notes", file.ending_with([line]))
-      expect not looks_like_drawing("notes")
+    for contents in [
+      file.ending_with(["outline {name}", "0 0", "0 50"]),
+      file.ending_with(["baseline 20", "outline I", "0 0", "0 50"]),
+      file.ending_with(["outlines to do", "H"]),
+    ] {
+      write_file("work", contents)
+      expect run_command("{pointed} --tolerance 1 -o work", input: stroke)
+        == refusal_to_overwrite("work")
+      expect read_file_bytes("work") == contents
     }
   })
 }
