@@ -1009,28 +1009,42 @@ fn draft_size() -> Int? {
   io.list(".").first_where(entry => entry.name.starts_with("."))?.stat.size
 }
 
+data Outcome { run: CommandResult, file: Text?, has_draft: Bool }
+
+// A run during which the file was changed. `meddled` is what the file held just after that.
+data Trial { was_saving: Bool, meddled: Text?, outcome: Outcome }
+
+// Runs the command once for each of its file operations, with `before` in the file "out", and calls
+// `meddle` just ahead of that operation. The last is the one that writes the finished points.
+fn meddle_at_each_operation(before: Text?, meddle: concurrent fn()) -> List<Trial> {
+  var trials = List<Trial>()
+  for operation in 1..=50 {
+    write_file("out", before else "")
+    if before is none { remove_file("out") }
+    (run, seen) = sim.pause_at_file_operation(
+      operation,
+      1m,
+      () => run_command("{pointed} --tolerance 1 in -o out"),
+      _ => {
+        meddle()
+        (read_file("out"), draft_size())
+      },
+    )
+
+    (meddled, saved) = seen else break
+    if saved is some(size) and size > 0 { return trials }
+    outcome = Outcome { run, file: read_file("out"), has_draft: draft_size() is not none }
+    trials.push(Trial { was_saving: saved is not none, meddled, outcome })
+  }
+
+  panic("the command never saved its points")
+}
+
 test "a drawing that's copied to the name after -o during a run is kept" with scenarios {
   with_tool(() => {
-    for operation in 1..=50 {
-      write_file("out", old_points)
-      (run, was_copied) = sim.pause_at_file_operation(
-        operation,
-        1m,
-        () => run_command("{pointed} --tolerance 1 in -o out"),
-        _ => {
-          is_saving = draft_size() is not none
-          if is_saving { write_file("out", stroke) }
-          is_saving
-        },
-      )
-
-      if was_copied == true {
-        expect run == refusal_to_overwrite("out") and read_file("out") == stroke
-        return
-      }
-    }
-
-    panic("the command never began to save")
+    trials = meddle_at_each_operation(old_points, () => write_file("out", stroke))
+    first = trials.first_where(trial => trial.was_saving) else panic("it never began to save")
+    expect first.outcome.run == refusal_to_overwrite("out") and first.outcome.file == stroke
   })
 }
 
@@ -1049,34 +1063,14 @@ fn Meddling.apply(self, name: Str) {
   }
 }
 
-data Outcome { run: CommandResult, file: Text?, has_draft: Bool }
-
 test "whenever the file changes before the points are saved, it's judged as it then stands"
     with scenarios {
   // The longest takes more than one read.
   before = each(none, "", old_points, old_points.repeat(200))
   meddling = each(Meddling.all)
   with_tool(() => {
-    var outcomes = List<Outcome>(), meddled: Text? = none
-    for operation in 1..=50 {
-      write_file("out", before else "")
-      if before is none { remove_file("out") }
-      (run, seen) = sim.pause_at_file_operation(
-        operation,
-        1m,
-        () => run_command("{pointed} --tolerance 1 in -o out"),
-        _ => {
-          meddling.apply("out")
-          (read_file("out"), draft_size() else 0)
-        },
-      )
-
-      (file, saved) = seen else panic("the command never began to save")
-      if saved > 0 { break }
-      meddled = file
-      outcomes.push(Outcome { run, file: read_file("out"), has_draft: draft_size() is not none })
-    }
-
+    trials = meddle_at_each_operation(before, () => meddling.apply("out"))
+    meddled = trials[trials.size - 1].meddled
     expected = if meddling is :copy_points {
       Outcome { run: CommandResult {}, file: stroke_points, has_draft: false }
     } else {
@@ -1084,7 +1078,7 @@ test "whenever the file changes before the points are saved, it's judged as it t
     }
 
     // The last of these operations writes the finished points, and the brief moment begins there.
-    for outcome in outcomes[..outcomes.size - 1] { expect outcome == expected }
+    for trial in trials[..trials.size - 1] { expect trial.outcome == expected }
   })
 }
 
@@ -1097,25 +1091,8 @@ test "two runs that save to one file leave the whole sign of one of them" with s
 // A copy empties the file first, and may not write to it until after the command has looked again.
 test "a file that's emptied during the last look is kept" with scenarios {
   with_tool(() => {
-    var runs = List<CommandResult>()
-    for operation in 1..=50 {
-      write_file("out", old_points)
-      (run, seen) = sim.pause_at_file_operation(
-        operation,
-        1m,
-        () => run_command("{pointed} --tolerance 1 in -o out"),
-        _ => {
-          write_file("out", "")
-          draft_size()
-        },
-      )
-
-      saved = seen else panic("the command never began to save")
-      if saved is some(size) {
-        if size > 0 { break }
-        runs.push(run)
-      }
-    }
+    trials = meddle_at_each_operation(old_points, () => write_file("out", ""))
+    runs = trials.filter(trial => trial.was_saving).map(trial => trial.outcome.run)
 
     // The first of these operations begins the look, and the last writes the finished points.
     expect runs.size > 2 and runs[0] == CommandResult {}
