@@ -1,6 +1,8 @@
 # wall-letters
 
-Rolls flat letter outlines onto a conical wall, and writes out their points in three dimensions. Lengths along the wall match the drawing, and each segment is split until its chords are within your tolerance.
+Lettering for a cone-shaped wall is drawn flat, and the sign maker needs to know where it will land. This command rolls the letters' outlines onto the wall, as if they were on a sheet of paper, and writes out their points in three dimensions as CSV. Lengths along the wall match the drawing. Most straight segments become curves, so each is split until the straight lines between its points, its chords, are within your tolerance of the curve.
+
+This example builds the command and puts the word HOTEL on a tower, with every length in millimeters. The tower is 2000 high, and its radius narrows from 1200 to 600. The middle of the word's baseline lands 800 above the ground. Run it from the project's folder.
 
     stet build -o wall-letters
     ./wall-letters --base-radius 1200 --top-radius 600 --height 2000 \
@@ -13,8 +15,10 @@ H,807.721798,-544.504187,752.951234,25.000000,-575.000000,0.000000
 …
 ```
 
+Each row is one point of an outline. `./wall-letters --help` lists all the options.
+
 ## The wall and the placement
-The wall stands on z = 0, around the z axis. It may narrow or widen upward, and either radius may be 0. A cylinder has no apex and is refused, as is any wall whose radii differ by less than a millionth of its height. Use one unit for every length, such as millimeters. Lengths go up to 1000000, and the tolerance down to 0.00001.
+The wall stands on z = 0, around the z axis. Its apex is the cone's tip, even if the wall stops short of it, and its fan is the shape that it makes when it's unrolled. The wall may narrow or widen upward, and either radius may be 0. A cylinder has no apex and is refused, as is any wall whose radii differ by less than a millionth of its height. Use one unit for every length, such as millimeters. Lengths go up to 1000000, and the tolerance down to 0.00001.
 
 The drawing's origin lands at `--at-height`, and `--azimuth` degrees around from the x axis toward the y axis. There the drawing's x is to the reader's right, and its y goes straight up the slope. `--rotate` turns the drawing counterclockwise, and `--inside` is for a reader inside the wall.
 
@@ -55,9 +59,9 @@ H,793.093272,-541.357102,799.193766,25.000000,-575.000000,0.000000
 …
 ```
 
-**Letters.** Outlines are one letter if they touch or cross in the drawing, or one lies inside the other (even-odd, if it crosses itself). A line `join NAME` within an outline puts it in the letter of the earlier outline NAME. All these links chain. That has a limit: a border makes one letter of everything inside it, so those letters aren't set level one by one. Map the border separately.
+**Letters.** Outlines are one letter if they touch or cross in the drawing, or one lies inside the other (even-odd, if it crosses itself). A line `join NAME` within an outline puts it in the letter of the earlier outline NAME. All these links chain. That has a limit: a border makes one letter of everything inside it, so those letters aren't set level one by one. So does an underline that touches the letters. Map the border or the underline separately.
 
-**Rows.** A line `baseline Y` sets the baseline for the outlines that begin after it, and until then it's 0. It goes before `outline`, and one between an `outline` line and that outline's last corner is a mistake in the file. A letter takes the baseline of its first outline. Without `--level`, both kinds of line are checked and otherwise ignored.
+**Rows.** A line `baseline Y` sets the baseline for the outlines that begin after it, and until then it's 0. It carries on into a drawing that's appended to the file, so begin that drawing with a `baseline` of its own. The line goes before `outline`, and one between an `outline` line and that outline's last corner is a mistake in the file. A letter takes the baseline of its first outline. Without `--level`, both kinds of line are checked and otherwise ignored.
 
 ```
 baseline -400
@@ -125,30 +129,44 @@ A flat line that passes the apex at a distance d becomes a curve whose curvature
 With fewer than six decimals, more is kept back first, since a chord moves as far as its ends may. That's 0.87 of a last place.
 
 ## What's proved, and what's tested
-Each item says what's proved, for every input, and then where the proof stops. They share one gap: reading your options and outlines, handing them whole to the proved code, and printing its messages are only tested.
+A proof covers every input, while a test covers only the inputs that were tried. `stet prove` checks the proofs, and `stet test --scripts` runs the tests.
 
-- **The apex.** An outline is said to touch the apex exactly when some point of it, corner or not, is within 0.000002 of the apex in both x and y. Otherwise it's said to enclose the apex exactly when every straight way out from the apex meets it.
-  - Only tested: working out where the apex is in the drawing.
-- **Acceptance.** Without `--level`, an outline is rejected exactly when it touches or encloses the apex, or is measured as more than 0.0000015 past the top or base. Each such outline is named, no other is, and the reason is the first that applies. A drawing is accepted exactly when no outline is rejected and some straight way out from the apex misses them all. It may still be refused for too few decimals.
-  - Only tested: measuring how far an outline is past the top or base, and so that 0.000001 is allowed and 0.000002 isn't.
-- **Letters.** Every outline is in a letter, along with each outline that it joins. Two segments that are compared are said to meet exactly when they share a point.
-  - Only tested: that outlines which touch, cross or lie inside each other become one letter, that unlinked ones stay apart, and finding a letter's foot.
-- **Level lettering.** Outlines are rejected and named as above, but where their letter stands, and also if its baseline is judged to be off the wall or at the apex. A sign is accepted only if no outline was rejected and the search for collisions found none. Every outline is then placed, unchanged, from its letter's foot.
-  - Only tested: that the search finds just the letters that collide, judging a baseline, where a foot lands, and refusing a letter that leaves no gap.
-- **The tolerance.** Choosing where a piece ends always finishes and moves forward. For every piece, one of the two bounds above, L/2 or kL²/8, is at least 0.0000016 under the tolerance, however the floats round.
-  - Only tested: that those formulas bound the true curve's chord error, and measuring what goes into them, which is each segment's length, its distance from the apex and the wall's angle.
-- **The points.** No accepted outline is left out, and they come in the file's order. An outline's points start at its first corner, go along it one such piece at a time without cutting a corner, and end at the first corner again. A row is made for each point, in that order, and for nothing else.
-  - Only tested: where a point lands on the wall, the name and numbers in its row, that the rows reach the output, and that the sign is written just once.
-- **Decimals.** A number's text has exactly the decimals that you asked for, and is never a negative zero. Rounding from millionths gives the nearest such number, with a half going away from zero.
-  - Only tested: rounding to millionths first, that the text spells the rounded number, that all six numbers in a row are written this way, and that six decimals give the same points as before there was an option.
-- **Room for rounding.** Segments are split for your tolerance, less an estimate of how far fewer decimals move a point. With six decimals, nothing is taken off. There are too few decimals exactly when the tolerance is less than the table's figure.
-  - Only tested: that the estimate is large enough, and so that the rounded points keep your tolerance. Also that the message gives the right figure, and that nothing else refuses a sign for its tolerance, so that raising it never gets one refused.
-- **Writing.** No points are written unless the drawing was accepted, and their destination was looked at first. An ordinary file after `-o` is looked at again after the last point is made. It's replaced only if, both times, it was empty, or had the header as its first line and every later line was judged to be points. Another program could still change the file after the last look. If the destination can't be looked at, nothing is written, except to a standard output that you aren't allowed to read. The command changes files in no other way.
-  - Only tested: judging whether one line is empty, the header or a row, starting a look again if the file changes during it, recognizing a file of outlines behind standard output, and that names such as /dev/stdout don't replace a file.
+All the proofs have two limits. Reading your options and outlines, handing them whole to the proved code, and printing its messages are only tested. And the proofs don't rule out a crash. They assume that no two corners in a row are the same, and that the wall's and each segment's measurements are in range, which is checked on every run.
 
-Checked on every run: that no two corners in a row are the same, and that the wall's and each segment's measurements are in the ranges that the proofs assume. The proofs don't rule out a panic.
+### Where the points land
+This is only tested. The tests compare generated outlines and whole signs with plain models, in front of, beside and behind the apex, both inside the program and from its printed points. They check that the points are on the wall where you placed them, with true lengths, and that the lettering isn't mirrored or torn apart. That includes where the drawing is slit, and so which way around each outline goes.
 
-Also only tested:
-- That points are on the wall where they were placed, with true lengths, not mirrored and not torn apart. That includes where the drawing is slit, and so which way around each outline goes. Generated outlines and whole signs, in front of, beside and behind the apex, are compared with plain models, both inside the program and from its printed points. The chord errors are measured in both places too, and from points with fewer decimals.
-- Which walls are too upright, the exit codes, and the warning.
-- That `-o` saves all or nothing. Standard output can't be taken back, so after a failure there, only the exit code tells you that the sign isn't whole.
+Refusing a wall that's too upright, the warning about a full turn and the exit codes are also only tested.
+
+### Which drawings are accepted
+It's proved that an outline is said to touch the apex exactly when some point of it, corner or not, is within 0.000002 of the apex in both x and y. Otherwise it's said to enclose the apex exactly when every straight way out from the apex meets it. Working out where the apex is in the drawing is only tested.
+
+Without `--level`, it's proved that an outline is rejected exactly when it touches or encloses the apex, or is measured as more than 0.0000015 past the top or base. Each such outline is named, no other is, and the reason is the first that applies. The measuring itself is only tested, and so is the promise that 0.000001 is allowed and 0.000002 isn't.
+
+It's also proved that such a drawing is accepted exactly when no outline is rejected and some straight way out from the apex misses them all. It may still be refused for too few decimals.
+
+### Level lettering
+It's proved that every outline is in a letter, along with each outline that it joins, and that two segments which are compared are said to meet exactly when they share a point. It's only tested that outlines which touch, cross or lie inside each other become one letter, and that unlinked ones stay apart.
+
+It's proved that outlines are rejected and named as above, but where their letter stands, and also if its baseline is judged to be off the wall or at the apex. A sign is accepted only if no outline was rejected and the search for collisions found none. Every outline is then placed, unchanged, from its letter's foot.
+
+It's only tested that the search finds just the letters that collide. Finding a letter's foot and where it lands, judging a baseline, and refusing a letter that leaves no gap are only tested too.
+
+### The points and the tolerance
+It's proved that no accepted outline is left out, and that they come in the file's order. An outline's points start at its first corner, go along it a piece at a time without cutting a corner, and end at the first corner again. A row is made for each point, in that order, and for nothing else. It's only tested that a row has the right name and numbers, that the rows reach the output, and that the sign is written just once.
+
+It's proved that choosing where a piece ends always finishes and moves forward. For every piece, one of the two bounds above, L/2 or kL²/8, is at least 0.0000016 under the tolerance, however the floats round. It's only tested that those formulas bound the true curve's chord error, which the tests measure inside the program and from its printed points. Measuring what goes into the formulas is only tested too. That's each segment's length, its distance from the apex and the wall's angle.
+
+### Decimals
+It's proved that a number's text has exactly the decimals that you asked for, and is never a negative zero. Rounding from millionths is proved to give the nearest such number, with a half going away from zero. It's only tested that the number is rightly rounded to millionths first, that the text spells the rounded number, and that all six numbers in a row are written this way.
+
+It's proved that segments are split for your tolerance, less an estimate of how far fewer decimals move a point, and that nothing is taken off with six decimals. It's only tested that the estimate is large enough, and so that the rounded points keep your tolerance.
+
+It's proved that there are too few decimals exactly when the tolerance is less than the table's figure. It's only tested that the message gives that figure, and that nothing else refuses a sign for its tolerance, so that raising it never gets one refused.
+
+### Keeping your files
+It's proved that no points are written unless the drawing was accepted and their destination was looked at first, and that the command changes files in no other way. If the destination can't be looked at, nothing is written, except to a standard output that you aren't allowed to read.
+
+It's also proved that an ordinary file after `-o` is looked at again after the last point is made. It's replaced only if, both times, it was empty, or had the header as its first line and every later line was judged to be points. Another program could still change the file after the last look.
+
+Judging whether one line is empty, the header or a row is only tested, as is starting a look again if the file changes during it. It's also only tested that a file of outlines behind standard output is recognized, that names such as /dev/stdout don't replace a file, and that `-o` saves all or nothing. Standard output can't be taken back, so after a failure there, only the exit code tells you that the sign isn't whole.
