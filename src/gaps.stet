@@ -58,6 +58,7 @@ fn find_in_order(sweeps: [Sweep]) -> Offset? {
         bearings.order_is_transitive(start_of(sweep), start_of(sweeps[j]), ray)
       }
 
+      // This is the free ray that the claim asks for.
       prove is_free(sweeps, ray)
       return sweep.low.toward
     }

@@ -81,6 +81,8 @@ fn first_of_each_letter(outlines: [Outline]) -> List<Size> {
   for i, outline in outlines {
     for at, earlier in outline.joins {
       invariant every j in 0..i { is_linked_to(links, j, outlines[j].joins) }
+
+      // The joins of this outline that have been made so far stay made too.
       invariant is_linked_to(links, i, outline.joins[..at])
 
       _ = links.union(i, earlier)
